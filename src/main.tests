@@ -1,0 +1,53 @@
+// These tests run the real main on a simulated network and clock.
+import server/scenarios { checkpoint, send_sigterm, wait, write_bytes }
+
+fn with_server(scenario: fn()) {
+  scenarios.run(main, settings: ["--listen", "127.0.0.1:8090"], scenario)
+}
+
+// Sends text on the named connection, which stays open, and returns what arrives within a second.
+fn send(student: Str, text: Str) -> Text { write_bytes(student, text, 1s).bytes().utf8_lossy() }
+
+fn receive(student: Str) -> Text { send(student, "") }
+
+test "the server speaks first, forgives a typo and hangs up on quit" with scenarios {
+  with_server(() => {
+    expect receive("a").starts_with("PLAY THE UNKIND SCHEDULER\n")
+    expect send("a", "qiut\n").starts_with("I don't know that command.")
+
+    reply = write_bytes("a", "quit\r\n", 1s)
+    expect reply.bytes() == "Goodbye.\n"
+    expect reply.is_closed()
+  })
+}
+
+test "a line that's too long is skipped whole" with scenarios {
+  with_server(() => {
+    _ = receive("a")
+    expect send("a", " ".repeat(5000) + "quit\n") == "That line is too long.\n\n> "
+    expect send("a", "quit\n") == "Goodbye.\n"
+  })
+}
+
+test "a student may think for most of an hour, but not for longer" with scenarios {
+  with_server(() => {
+    _ = receive("a")
+    wait(59m)
+    expect receive("a") == ""
+    wait(5m)
+    expect receive("a") == "\nYou've been away too long. Goodbye.\n"
+  })
+}
+
+test "a shutdown says goodbye to an idle student, and doesn't wait" with scenarios {
+  with_server(() => {
+    _ = receive("a")
+    _ = send("a", "\n")
+    since = checkpoint()
+    send_sigterm()
+    expect receive("a") == "\nThe server is shutting down. Goodbye.\n"
+    expect since.exit_codes() == [0]
+    elapsed_ms = checkpoint().at - since.at
+    expect elapsed_ms < 1000
+  })
+}

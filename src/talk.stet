@@ -1,0 +1,39 @@
+// Handles one connection: it reads each line, and sends the reply and the next prompt.
+import net
+import tasks
+import server/listener
+
+const max_line_size = 4096
+
+pub const options: listener.Options = listener.Options {
+  idle_timeout: 1h,  // Students stop to think.
+  shutdown_timeout: 4s,
+  files_per_connection: 0,
+  limits: tasks.Limits { cpu: :per_slice(10s), memory: 2 << 20 },
+}
+
+pub fn handle_connection(edit connection: listener.Connection) {
+  var reply = "PLAY THE UNKIND SCHEDULER"
+  loop {
+    connection.send("{reply}\n\n> ")
+    connection.mark_idle()  // A shutdown doesn't wait for a student who is between commands.
+    line = connection.read_line(max_line_size) catch :too_long {
+      connection.skip_line()
+      reply = "That line is too long."
+      continue
+    }
+
+    if line.trim() == "quit" { return connection.send("Goodbye.\n") }
+    reply = "I don't know that command."
+  }
+}
+
+// The listener calls this whenever a connection ends, unless handle_connection returned normally.
+pub fn send_goodbye(socket: net.Conn, reason: listener.EndReason) {
+  match reason {
+    :full => _ = Net.write(socket, "\nThe server is full. Try again soon.\n")
+    :idle => _ = Net.write(socket, "\nYou've been away too long. Goodbye.\n")
+    :draining => _ = Net.write(socket, "\nThe server is shutting down. Goodbye.\n")
+    :too_long | :stopped(_) | :closed | :aborted => {}
+  }
+}
