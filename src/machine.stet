@@ -1,0 +1,199 @@
+// Runs a program, one line at a time. The student's steps and the server's search both go through
+// `step`, so they play by the same rules.
+import ./program {
+  Instruction, LockId, Program, Promise, SemaphoreId, Source, Sync, ThreadId, VariableId, max_locks,
+  max_semaphores, max_threads, max_variables,
+}
+
+// A search keeps many of these, so they're small and hold no pointers.
+pub data State {
+  lines_done: [u8; max_threads] = [0; max_threads],
+  registers: [i16; max_threads] = [0; max_threads],
+  values: [i16; max_variables] = [0; max_variables],
+  holders: [u8?; max_locks] = [none; max_locks],
+  permits: [u16; max_semaphores] = [0; max_semaphores],
+  bad_unlock_by: u8? = none,  // the thread that unlocked a lock which it didn't hold
+}
+
+pub type Failure = broken_promise | deadlock | bad_unlock
+
+// Why a thread can't take a step.
+pub type Obstacle =
+  | finished
+  | lock_held(lock: LockId, holder: u8)
+  | no_permit(SemaphoreId)
+  | waiting_for(VariableId, i16)
+
+pub fn start(program: Program) -> State {
+  var state = State {}
+  for id, variable in program.variables { state.values[id] = variable.initial }
+  for id, semaphore in program.semaphores { state.permits[id] = semaphore.permits }
+  state
+}
+
+// Returns none if the thread has finished, or if the program has no such thread.
+pub fn next_instruction(program: Program, state: State, thread: ThreadId) -> Instruction? {
+  code = try program.threads.get(thread)
+  line = try code.lines.get(state.lines_done[thread])
+  line.instruction()
+}
+
+pub fn obstacle(program: Program, state: State, thread: ThreadId) -> Obstacle? {
+  instruction = next_instruction(program, state, thread) else return :finished
+  match instruction {
+    :sync(:lock(lock)) => :lock_held(lock, try state.holders[lock])
+    :sync(:wait(semaphore)) => if state.permits[semaphore] == 0 {
+      :no_permit(semaphore)
+    } else {
+      none
+    }
+    :wait_until(variable, value) => {
+      if state.values[variable] == value { none } else { :waiting_for(variable, value) }
+    }
+    :read(_) | :write(_, _) | :write_if_positive(_, _) | :sync(:unlock(_) | :signal(_)) => none
+  }
+}
+
+pub fn is_finished(program: Program, state: State) -> Bool {
+  claim result == all_finished(program, state)
+
+  for thread in 0..max_threads {
+    if next_instruction(program, state, thread) is not none { return false }
+  }
+
+  true
+}
+
+fn can_any_run(program: Program, state: State) -> Bool {
+  claim result == any thread in 0..max_threads { is_runnable(program, state, thread) }
+
+  for thread in 0..max_threads {
+    if obstacle(program, state, thread) is none { return true }
+  }
+
+  false
+}
+
+// The sum that a promise is about.
+pub fn promised_sum(promise: Promise, state: State) -> Int {
+  promise.terms.sum(variable => Int(state.values[variable]))
+}
+
+pub fn failure(program: Program, state: State) -> Failure? {
+  claim (result is none) == is_healthy(program, state)
+  claim if result is :deadlock { is_deadlocked(program, state) }
+  claim if result is :broken_promise { breaks_promise(program, state) }
+  claim if result is :bad_unlock { state.bad_unlock_by is not none }
+
+  if state.bad_unlock_by is not none { return :bad_unlock }
+
+  promise = program.promise
+  sum = promised_sum(promise, state)
+  is_kept = match promise.relation {
+    :equals => sum == promise.bound
+    :at_most => sum <= promise.bound
+  }
+
+  has_ended = is_finished(program, state)
+  if not is_kept and (promise.timing is :always or has_ended) { return :broken_promise }
+  if has_ended or can_any_run(program, state) { none } else { :deadlock }
+}
+
+// Returns the state after the thread's next line, or none if it can't run. A failure ends the run,
+// so nothing runs after one.
+pub fn step(program: Program, state: State, thread: ThreadId) -> State? {
+  // A blocked thread is never stepped, and until the run fails, any other with a line left can be.
+  claim (result is not none) == (is_runnable(program, state, thread) and is_healthy(program, state))
+
+  // A step moves its own thread on by one line, and no other.
+  claim if result is some(after) {
+    every id in 0..max_threads {
+      after.lines_done[id] == state.lines_done[id] + if id == thread { 1 } else { 0 }
+    }
+  }
+
+  // Nobody loses a lock through another thread's step.
+  claim if result is some(after) {
+    every lock in 0..max_locks {
+      if state.holders[lock] is some(holder) and holder != thread { after.holders[lock] == holder }
+    }
+  }
+
+  if obstacle(program, state, thread) is not none { return none }
+  if failure(program, state) is not none { return none }
+
+  var after = state
+  after.execute(try next_instruction(program, state, thread), thread)
+  after.lines_done[thread] += 1
+  after
+}
+
+fn State.execute(edit self, instruction: Instruction, thread: ThreadId) {
+  register = @registers[thread]
+  match instruction {
+    :read(variable) => @registers[thread] = @values[variable]
+    :write(variable, source) => @values[variable] = evaluate(source, register)
+    :write_if_positive(variable, source) => {
+      if register > 0 { @values[variable] = evaluate(source, register) }
+    }
+    :wait_until(_, _) => {}
+    :sync(:lock(lock)) => @holders[lock] = u8(thread)
+    :sync(:unlock(lock)) => {
+      if @holders[lock] == u8(thread) { @holders[lock] = none } else { @bad_unlock_by = u8(thread) }
+    }
+    :sync(:wait(semaphore)) => @permits[semaphore] -= 1
+    :sync(:signal(semaphore)) => @permits[semaphore] += 1
+  }
+}
+
+fn evaluate(source: Source, register: i16) -> i16 {
+  match source {
+    :constant(value) => value
+    :register_plus(amount) => register + amount
+  }
+}
+
+// The rest of this file defines the words that claims use. It's kept apart from the code above, so
+// that one slip can't change both.
+
+// The state that a schedule leads to, or none if any of its steps is illegal.
+pub spec fn replayed(program: Program, schedule: [ThreadId]) -> State? {
+  last = schedule.last() else return start(program)
+  step(program, try replayed(program, schedule[..schedule.size - 1]), last)
+}
+
+pub spec fn has_line_left(program: Program, state: State, thread: ThreadId) -> Bool {
+  thread < program.threads.size and state.lines_done[thread] < program.threads[thread].lines.size
+}
+
+pub spec fn is_runnable(program: Program, state: State, thread: ThreadId) -> Bool {
+  if not has_line_left(program, state, thread) { return false }
+  match program.threads[thread].lines[state.lines_done[thread]] {
+    :given(:sync(:lock(lock))) | :added(:lock(lock)) => state.holders[lock] is none
+    :given(:sync(:wait(semaphore))) | :added(:wait(semaphore)) => state.permits[semaphore] > 0
+    :given(:wait_until(variable, value)) => state.values[variable] == value
+    else => true
+  }
+}
+
+pub spec fn all_finished(program: Program, state: State) -> Bool {
+  every thread in 0..max_threads { not has_line_left(program, state, thread) }
+}
+
+pub spec fn is_deadlocked(program: Program, state: State) -> Bool {
+  not all_finished(program, state)
+    and every thread in 0..max_threads { not is_runnable(program, state, thread) }
+}
+
+pub spec fn breaks_promise(program: Program, state: State) -> Bool {
+  promise = program.promise
+  if promise.timing is :at_end and not all_finished(program, state) { return false }
+  sum = promise.terms.sum(variable => Int(state.values[variable]))
+  sum > promise.bound or (promise.relation is :equals and sum < promise.bound)
+}
+
+pub spec fn is_healthy(program: Program, state: State) -> Bool {
+  state.bad_unlock_by is none
+    and not breaks_promise(program, state)
+    and not is_deadlocked(program, state)
+}
