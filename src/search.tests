@@ -1,0 +1,91 @@
+import ./program { Instruction, Promise, Semaphore, Variable, thread }
+
+fn counting(threads: [List<Instruction>], bound: i16) -> Program {
+  Program {
+    threads: threads.map(code => thread("t", code)),
+    variables: [Variable { name: "x" }, Variable { name: "y" }],
+    locks: ["m", "n"],
+    semaphores: [Semaphore { name: "s" }],
+    promise: Promise { timing: :at_end, terms: [0], relation: :equals, bound },
+  }
+}
+
+const racy: List<Instruction> = [:read(0), :write(0, :register_plus(1))]
+
+const locked: List<Instruction> = [
+  :sync(:lock(0)),
+  :read(0),
+  :write(0, :register_plus(1)),
+  :sync(:unlock(0)),
+]
+
+expect search(counting([racy, racy], 2), 100) == :broken([0, 1, 0, 1], :broken_promise)
+expect search(counting([locked, racy], 2), 100) is :broken(_, :broken_promise)
+expect search(counting([[:sync(:wait(0))]], 0), 1) == :broken([], :deadlock)
+expect search(counting([], 0), 1) == :correct(1)
+
+test "a budget of exactly the reachable states is enough, and one less is unfinished" {
+  // The start, and then eight states for each of the two orders.
+  program = counting([locked, locked], 2)
+  expect search(program, max_budget) == :correct(17)
+  expect search(program, 17) == :correct(17)
+  expect search(program, 16) == :unfinished(16)
+}
+
+test "a failure that lies beyond the budget leaves the search unfinished" {
+  expect search(counting([racy, racy], 2), 5) == :unfinished(5)
+}
+
+// The model tries every whole schedule, with no budget and no merging of states.
+type Census { states: Set<State> = Set(), shortest_failure: Int? = none }
+
+fn Census.visit(edit self, program: Program, state: State, depth: Int) {
+  @states.add(state)
+  if failure(program, state) is not none {
+    @shortest_failure = min(@shortest_failure else depth, depth)
+  }
+
+  for id in 0..max_threads {
+    if step(program, state, id) is some(next) { @visit(program, next, depth + 1) }
+  }
+}
+
+// With so few names and values, random threads often meet.
+type Piece = read_x | add_x | take_x | set_y | await_y | lock_m | unlock_m | lock_n | wait | signal
+type Pieces = List<Piece> where it.size <= 3
+type SmallBudget = Int where 1 <= it <= 100
+
+table instruction_of(piece: Piece) -> Instruction {
+  :read_x   => :read(0)
+  :add_x    => :write(0, :register_plus(1))
+  :take_x   => :write_if_positive(0, :register_plus(-1))
+  :set_y    => :write(1, :constant(1))
+  :await_y  => :wait_until(1, 1)
+  :lock_m   => :sync(:lock(0))
+  :unlock_m => :sync(:unlock(0))
+  :lock_n   => :sync(:lock(1))
+  :wait     => :sync(:wait(0))
+  :signal   => :sync(:signal(0))
+}
+
+test "agrees with trying every schedule" (
+  threads: [Pieces; 3],
+  is_strict: Bool,
+  budget: SmallBudget,
+) {
+  var program = counting(threads.map(pieces => pieces.map(piece => instruction_of(piece))), 1)
+  if not is_strict { program.promise.relation = :at_most }
+  var census = Census {}
+  census.visit(program, start(program), 0)
+
+  verdict = search(program, max_budget)
+  if census.shortest_failure is some(steps) {
+    expect verdict is :broken(schedule, _) and schedule.size == steps
+  } else {
+    expect verdict == :correct(census.states.size)
+  }
+
+  // A smaller budget gives the same verdict, unless there really were more states than it allows.
+  limited = search(program, budget)
+  expect limited == verdict or (limited == :unfinished(budget) and census.states.size > budget)
+}
