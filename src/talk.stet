@@ -2,6 +2,8 @@
 import net
 import tasks
 import server/listener
+import ./command
+import ./session
 
 const max_line_size = 4096
 
@@ -13,7 +15,8 @@ pub const options: listener.Options = listener.Options {
 }
 
 pub fn handle_connection(edit connection: listener.Connection) {
-  var reply = "PLAY THE UNKIND SCHEDULER"
+  var student = session.new()
+  var reply = student.greeting()
   loop {
     connection.send("{reply}\n\n> ")
     connection.mark_idle()  // A shutdown doesn't wait for a student who is between commands.
@@ -23,8 +26,13 @@ pub fn handle_connection(edit connection: listener.Connection) {
       continue
     }
 
-    if line.trim() == "quit" { return connection.send("Goodbye.\n") }
-    reply = "I don't know that command."
+    request = command.parse(line) catch mistake {
+      reply = mistake.advice
+      continue
+    }
+
+    reply = student.respond(request) catch mistake { mistake.advice }
+    if request is :quit { return connection.send("{reply}\n") }
   }
 }
 

@@ -1,0 +1,131 @@
+// Puts programs and their states into words, for a terminal that's 80 columns wide.
+import unicode
+import ./machine { Obstacle, State }
+import ./program { Instruction, Program, Source, Sync, ThreadId }
+
+const threads_per_row = 3
+
+pub fn promise(program: Program) -> Text {
+  when = match program.promise.timing {
+    :always => "at every moment"
+    :at_end => "once every thread has finished"
+  }
+
+  relation = match program.promise.relation {
+    :equals => "is"
+    :at_most => "is at most"
+  }
+
+  "Promise: {when}, {promised_terms(program)} {relation} {program.promise.bound}."
+}
+
+fn promised_terms(program: Program) -> Text {
+  program.promise.terms.map(variable => program.variables[variable].name).join(" + ")
+}
+
+// The threads side by side, then what they share, and then who can run.
+pub fn board(program: Program, state: State) -> Text {
+  var rows = List<Text>()
+  for first in 0..program.threads.size by threads_per_row {
+    count = min(threads_per_row, program.threads.size - first)
+    rows.push(side_by_side(List.filled_by(count, at => listing(program, state, first + at))))
+  }
+
+  (rows + [status(program, state).join("\n")]).join("\n")
+}
+
+fn side_by_side(columns: [List<Text>]) -> Text {
+  height = columns.map(column => column.size).max() else return ""
+  rows = List.filled_by(height, at => columns.map(column => copy (column.get(at) else "")))
+  unicode.format_table(rows, [])
+}
+
+// One thread's column, in which > marks its next line and + marks an added one.
+fn listing(program: Program, state: State, id: ThreadId) -> List<Text> {
+  thread = program.threads[id]
+  var cells: List<Text> = ["  {thread.name} (r = {state.registers[id]})"]
+  for at, line in thread.lines {
+    cursor = if at == state.lines_done[id] { ">" } else { " " }
+    number = "{at + 1}".pad_start(2)
+    mark = if line is :added(_) { "+" } else { " " }
+    cells.push("{cursor}{number}{mark} {instruction(program, line.instruction())}")
+  }
+
+  cells
+}
+
+fn instruction(program: Program, code: Instruction) -> Text {
+  names = program.variables.map(variable => variable.name)
+  match code {
+    :read(variable) => "r = read {names[variable]}"
+    :write(variable, value) => "write {names[variable]} = {source(value)}"
+    :write_if_positive(variable, value) => "if r > 0: write {names[variable]} = {source(value)}"
+    :wait_until(variable, value) => "wait until {names[variable]} is {value}"
+    :sync(:lock(lock)) => "lock {program.locks[lock]}"
+    :sync(:unlock(lock)) => "unlock {program.locks[lock]}"
+    :sync(:wait(semaphore)) => "wait {program.semaphores[semaphore].name}"
+    :sync(:signal(semaphore)) => "signal {program.semaphores[semaphore].name}"
+  }
+}
+
+fn source(value: Source) -> Text {
+  match value {
+    :constant(number) => "{number}"
+    :register_plus(0) => "r"
+    :register_plus(amount) if amount < 0 => "r - {-Int(amount)}"
+    :register_plus(amount) => "r + {amount}"
+  }
+}
+
+fn status(program: Program, state: State) -> List<Text> {
+  var values = List<Text>(), locks = List<Text>(), semaphores = List<Text>()
+  for id, variable in program.variables { values.push("{variable.name} = {state.values[id]}") }
+  for id, name in program.locks {
+    holder = state.holders[id].map(thread => program.threads[thread].name) else "free"
+    locks.push("{name} ({holder})")
+  }
+
+  for id, semaphore in program.semaphores {
+    semaphores.push("{semaphore.name} = {state.permits[id]}")
+  }
+
+  var ready = List<Text>(), blocked = List<Text>()
+  for id, thread in program.threads {
+    match machine.obstacle(program, state, id) {
+      none => if machine.failure(program, state) is none { ready.push(thread.name) }
+      some(:finished) => {}
+      some(reason) => blocked.push(obstacle(program, id, reason))
+    }
+  }
+
+  [
+    labeled("Variables:", values, ", "),
+    labeled("Locks:", locks, ", "),
+    labeled("Semaphores:", semaphores, ", "),
+    labeled("Blocked:", blocked, "\n" + " ".repeat(label_width)),
+    labeled("Can run:", ready, ", "),
+  ].filter(line => not line.is_empty())
+}
+
+const label_width = 12
+
+fn labeled(label: Str, items: [Text], separator: Str) -> Text {
+  if items.is_empty() { "" } else { label.pad_end(label_width) + items.join(separator) }
+}
+
+pub fn obstacle(program: Program, id: ThreadId, reason: Obstacle) -> Text {
+  name = program.threads[id].name
+  match reason {
+    :finished => "{name} has finished"
+    :lock_held(lock, holder) if holder == id => {
+      "{name} needs {program.locks[lock]}, but already holds it"
+    }
+    :lock_held(lock, holder) => {
+      "{name} needs {program.locks[lock]}, which {program.threads[holder].name} holds"
+    }
+    :no_permit(semaphore) => "{name} needs a signal on {program.semaphores[semaphore].name}"
+    :waiting_for(variable, value) => {
+      "{name} needs {program.variables[variable].name} to be {value}"
+    }
+  }
+}
