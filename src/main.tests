@@ -24,7 +24,7 @@ test "the server speaks first, forgives a typo and hangs up on quit" with scenar
 test "a line that's too long is skipped whole" with scenarios {
   with_server(() => {
     _ = receive("a")
-    expect send("a", " ".repeat(5000) + "quit\n") == "That line is too long.\n\n> "
+    expect send("a", " ".repeat(5000) + "quit\n") == "That line is too long.\n\ncounter/break> "
     expect send("a", "quit\n") == "Goodbye.\n"
   })
 }

@@ -15,3 +15,64 @@ test "a student moves between puzzles by name or by number" {
   expect session.say("list").contains("\n> 3  transfer")
   expect session.say("play counter") == session.say("show")
 }
+
+test "breaking the promise unlocks repair, on that puzzle alone" {
+  var session = new()
+  expect session.say("step ann bob\na b") == """
+      3.  ann:2  write count = r + 1  -> count is 1
+      4.  bob:2  write count = r + 1  -> count is 1
+
+      ann (r = 0)               bob (r = 0)
+      1  r = read count         1  r = read count
+      2  write count = r + 1    2  write count = r + 1
+
+    Variables:  count = 1
+    Locks:      m (free)
+
+    PROMISE BROKEN: count is 1, and should be 2.
+
+    You broke it! Repair mode is unlocked.
+    """
+  _ = session.say("undo\nrestart\nplay mailbox")
+  expect session.prompt() == "mailbox/break> "
+  _ = session.say("play counter")
+  expect session.prompt() == "counter/repair> "
+}
+
+test "a kind schedule unlocks nothing" {
+  var session = new()
+  expect session.say("a a b b").contains("The promise held on this schedule.")
+  expect session.say("a") == "Refused: ann has finished."
+  expect session.prompt() == "counter/break> "
+}
+
+test "a blocked thread is refused, and so is the rest of that line" {
+  var session = new()
+  reply = session.say("play transfer\na a a a b a")
+  expect reply.ends_with("Refused: bob needs savings_lock, which ann holds.")
+  expect session.game().run.schedule == [0, 0, 0, 0]
+}
+
+test "a deadlock unlocks repair too" {
+  var session = new()
+  reply = session.say("play transfer\na a a b b b")
+  expect reply.contains("""
+    Blocked:    ann needs savings_lock, which bob holds
+                bob needs cash_lock, which ann holds
+
+    DEADLOCK
+    """)
+  expect session.prompt() == "transfer/repair> "
+}
+
+test "a line with an unknown thread runs nothing" {
+  var session = new()
+  expect session.say("step ann zed") == "There's no such thread. The threads are ann, bob."
+  expect session.say("undo") == "There's no step to take back."
+}
+
+test "undo returns to the board before the last step" {
+  var session = new()
+  before = session.say("play transfer\na a b\nshow")
+  expect session.say("a\nundo\nshow") == before
+}

@@ -18,7 +18,7 @@ pub fn handle_connection(edit connection: listener.Connection) {
   var student = session.new()
   var reply = student.greeting()
   loop {
-    connection.send("{reply}\n\n> ")
+    connection.send("{reply}\n\n{student.prompt()}")
     connection.mark_idle()  // A shutdown doesn't wait for a student who is between commands.
     line = connection.read_line(max_line_size) catch :too_long {
       connection.skip_line()

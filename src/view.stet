@@ -1,7 +1,8 @@
 // Puts programs and their states into words, for a terminal that's 80 columns wide.
 import unicode
-import ./machine { Obstacle, State }
+import ./machine { Failure, Obstacle, State }
 import ./program { Instruction, Program, Source, Sync, ThreadId }
+import ./run { Run }
 
 const threads_per_row = 3
 
@@ -11,12 +12,14 @@ pub fn promise(program: Program) -> Text {
     :at_end => "once every thread has finished"
   }
 
-  relation = match program.promise.relation {
-    :equals => "is"
-    :at_most => "is at most"
-  }
+  "Promise: {when}, {promised_terms(program)} is {promised_value(program)}."
+}
 
-  "Promise: {when}, {promised_terms(program)} {relation} {program.promise.bound}."
+fn promised_value(program: Program) -> Text {
+  match program.promise.relation {
+    :equals => "{program.promise.bound}"
+    :at_most => "at most {program.promise.bound}"
+  }
 }
 
 fn promised_terms(program: Program) -> Text {
@@ -126,6 +129,53 @@ pub fn obstacle(program: Program, id: ThreadId, reason: Obstacle) -> Text {
     :no_permit(semaphore) => "{name} needs a signal on {program.semaphores[semaphore].name}"
     :waiting_for(variable, value) => {
       "{name} needs {program.variables[variable].name} to be {value}"
+    }
+  }
+}
+
+// A table of a run's steps and what each one did, leaving out the first `skipped`.
+pub fn steps(run: Run, skipped: Size) -> Text {
+  program = run.program
+  var rows = List<List<Text>>(), before = machine.start(program)
+  for at, id in run.schedule {
+    code = machine.next_instruction(program, before, id) else panic("a run's steps are legal")
+    after = machine.step(program, before, id) else panic("a run's steps are legal")
+    if at >= skipped {
+      rows.push([
+        "{at + 1}.".pad_start(4),
+        "{program.threads[id].name}:{after.lines_done[id]}",
+        instruction(program, code),
+        effect(program, code, id, after),
+      ])
+    }
+
+    before = after
+  }
+
+  unicode.format_table(rows, []).trim_end()
+}
+
+fn effect(program: Program, code: Instruction, id: ThreadId, after: State) -> Text {
+  match code {
+    :read(_) => "-> r is {after.registers[id]}"
+    :write_if_positive(_, _) if after.registers[id] <= 0 => "-> skipped"
+    :write(variable, _) | :write_if_positive(variable, _) => {
+      "-> {program.variables[variable].name} is {after.values[variable]}"
+    }
+    :wait_until(_, _) | :sync(_) => ""
+  }
+}
+
+pub fn failure(program: Program, state: State, kind: Failure) -> Text {
+  match kind {
+    :broken_promise => {
+      sum = machine.promised_sum(program.promise, state)
+      "PROMISE BROKEN: {promised_terms(program)} is {sum}, and should be {promised_value(program)}."
+    }
+    :deadlock => "DEADLOCK: every thread that hasn't finished is blocked."
+    :bad_unlock => {
+      id = state.bad_unlock_by else panic("a bad unlock has a culprit")
+      "BAD UNLOCK: {program.threads[id].name} unlocked a lock without holding it."
     }
   }
 }

@@ -1,0 +1,54 @@
+// A program partway through a schedule.
+import ./machine { Failure, Obstacle, State, is_healthy, is_runnable, replayed }
+import ./program { Program, ThreadId }
+
+pub type Run {
+  pub readonly program: Program,
+  pub readonly schedule: List<ThreadId>,
+  pub readonly state: State,
+}
+  // However a run was stepped and undone, its state is the one that its legal steps lead to.
+  claim replayed(@program, @schedule) is some(reached) and reached == @state
+
+pub type StepRefusal = already_failed | cannot_run(Obstacle)
+
+pub fn Run.new(take program: Program) -> Run {
+  claim result.program == program and result.schedule.is_empty()
+
+  state = machine.start(program)
+  Run { program, schedule: [], state }
+}
+
+pub fn Run.failure(self) -> Failure? { machine.failure(@program, @state) }
+
+pub fn Run.step(edit self, thread: ThreadId) fails StepRefusal {
+  claim succeeds == (is_runnable(@program, old @state, thread) and is_healthy(@program, old @state))
+  claim @program == old @program
+  claim @schedule == if succeeds { old @schedule + [thread] } else { old @schedule }
+
+  @state = machine.step(@program, @state, thread) else {
+    if machine.obstacle(@program, @state, thread) is some(reason) {
+      fail StepRefusal.cannot_run(reason)
+    }
+
+    fail StepRefusal.already_failed
+  }
+
+  @schedule.push(thread)
+}
+
+// Takes back the last step. Returns false if there's none.
+pub fn Run.undo(edit self) -> Bool {
+  claim @program == old @program
+
+  if @schedule.is_empty() { return false }
+  var earlier = Run(@program)
+  for thread in @schedule[..@schedule.size - 1] {
+    invariant earlier.program == @program
+
+    earlier.step(thread) catch _ { panic("a run's own schedule is legal") }
+  }
+
+  self = earlier
+  true
+}
