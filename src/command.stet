@@ -9,7 +9,13 @@ pub type Command =
   | step(threads: List<Text>)
   | undo
   | restart
+  | add(thread: Text, number: Int, verb: Verb, name: Text)
+  | wrap(thread: Text, first: Int, last: Int, lock: Text)
+  | remove(thread: Text, number: Int)
+  | clear
   | quit
+
+pub type Verb = lock | unlock | wait | signal
 
 // What a student is told when a line can't be carried out.
 pub data Mistake { advice: Text }
@@ -27,11 +33,37 @@ pub fn parse(line: [u8]) -> Command fails Mistake {
     ["step", ..] => :step(words[1..])
     ["undo"] => :undo
     ["restart"] => :restart
+    ["add", ..] => parse_add(words[1..]) else fail Mistake {
+      advice: "Give a thread, a line number and what to put there, as in: add ann 1 lock m",
+    }
+    ["wrap", ..] => parse_wrap(words[1..]) else fail Mistake {
+      advice: "Give a thread, a first and a last line, and a lock, as in: wrap ann 1 2 m",
+    }
+    ["remove", thread, word] if word.to_int() is some(number) => :remove(thread, number)
+    ["remove", ..] => fail Mistake { advice: "Give a thread and a line, as in: remove ann 1" }
+    ["clear"] => :clear
     ["quit" | "exit"] => :quit
     _ if words.all(word => word.size == 1) => :step(words)
     else => fail Mistake { advice: "I don't know that command. Type help to see them all." }
   }
 }
+
+fn parse_add(words: [Text]) -> Command? {
+  [thread, number, verb, name] = words else return none
+  :add(thread, try number.to_int(), try Verb.from_name(verb), name)
+}
+
+fn parse_wrap(words: [Text]) -> Command? {
+  [thread, first, last, lock] = words else return none
+  :wrap(thread, try first.to_int(), try last.to_int(), lock)
+}
+
+expect parse("add ann 3 signal ready") == :add("ann", 3, :signal, "ready")
+expect parse("wrap b 1 2 m") == :wrap("b", 1, 2, "m")
+
+expect parse(
+  each("add ann 1 read count", "add ann x lock m", "wrap a 1 m", "remove a 1e9")
+) fails Mistake { .. }
 
 expect parse("  PLAY\tCounter ") == :play("counter")
 expect parse(each("step a b", "a b")) == :step(["a", "b"])

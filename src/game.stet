@@ -1,11 +1,16 @@
 // A student's progress on one puzzle, and the rules for moving from one stage to the next.
 import ./machine { is_healthy }
 import ./program { Program, ThreadId }
+import ./repair { Edit, EditRefusal, is_repair_of }
 import ./run { Run, StepRefusal }
 
 pub type Stage = breaking | repairing
 
+// The student hasn't broken this puzzle yet.
+pub data RepairLocked {}
+
 pub type Game { pub readonly original: Program, pub readonly run: Run, pub readonly stage: Stage }
+  claim is_repair_of(@run.program, @original)
   claim if @stage is :breaking { @run.program == @original }
 
   // The only way out of the first stage is to run the original program into a failure.
@@ -33,3 +38,23 @@ pub fn Game.step(edit self, thread: ThreadId) fails StepRefusal {
 pub fn Game.undo(edit self) -> Bool { @run.undo() }
 
 pub fn Game.restart(edit self) { @run = Run(@run.program) }
+
+// An edit also restarts the run, whose steps were those of another program.
+pub fn Game.repair(edit self, thread: ThreadId, change: Edit) fails RepairLocked | EditRefusal {
+  claim if old @stage is :breaking { fails }
+  claim if fails { self == old self }
+
+  @check_unlocked()
+  @run = Run(repair.edited(@run.program, thread, change))
+}
+
+pub fn Game.clear_repair(edit self) fails RepairLocked {
+  @check_unlocked()
+  @run = Run(@original)
+}
+
+pub fn Game.check_unlocked(self) fails RepairLocked {
+  claim fails == (@stage is :breaking)
+
+  if @stage is :breaking { fail RepairLocked {} }
+}

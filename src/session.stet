@@ -1,10 +1,11 @@
 // One student's side of the dialogue. Nothing here is shared with another connection.
 import unicode
-import ./command { Command, Mistake }
-import ./game { Game, Stage }
+import ./command { Command, Mistake, Verb }
+import ./game { Game, RepairLocked, Stage }
 import ./machine
-import ./program { Program, ThreadId }
+import ./program { LockId, Program, SemaphoreId, Sync, ThreadId, max_lines }
 import ./puzzles
+import ./repair { Edit, EditRefusal }
 import ./view
 
 const help = """
@@ -18,6 +19,12 @@ const help = """
     a b a                   the same, by first letters
     undo                    take back one step
     restart                 take back all of them
+  Repairing, once you've broken a puzzle
+    add ann 1 lock m        insert a line, which becomes ann's line 1. You can
+                            lock or unlock a lock, and wait or signal a semaphore
+    wrap ann 1 2 m          lock m before ann's line 1, and unlock it after line 2
+    remove ann 1            remove a line that you added
+    clear                   remove all of them
   """
 
 // There's a game for each puzzle, so switching between them loses nothing.
@@ -51,7 +58,19 @@ pub fn Session.greeting(self) -> Text {
     """
 }
 
-pub fn Session.respond(edit self, request: Command) -> Text fails Mistake {
+pub fn Session.respond(edit self, request: Command) -> Text {
+  @carry_out(request) catch problem {
+    match problem {
+      Mistake(mistake) => mistake.advice
+      RepairLocked(_) => "Break the program first. That unlocks repair mode."
+      EditRefusal(:no_such_line) => "That isn't among the thread's lines. Type show to see them."
+      EditRefusal(:not_added) => "You can only remove lines that you added, which are marked +."
+      EditRefusal(:thread_full) => "A thread can't have more than {max_lines} lines."
+    }
+  }
+}
+
+fn Session.carry_out(edit self, request: Command) -> Text {
   match request {
     :help => help
     :list => @list()
@@ -68,6 +87,17 @@ pub fn Session.respond(edit self, request: Command) -> Text fails Mistake {
     }
     :restart => {
       @game().restart()
+      @board()
+    }
+    :add(thread, number, verb, name) => {
+      @repair(thread, program => Edit.add(number, find_sync(program, verb, name)))
+    }
+    :wrap(thread, first, last, lock) => {
+      @repair(thread, program => Edit.wrap(first, last, find_lock(program, lock)))
+    }
+    :remove(thread, number) => @repair(thread, _ => Edit.remove(number))
+    :clear => {
+      @game().clear_repair()
       @board()
     }
     :quit => "Goodbye."
@@ -133,13 +163,57 @@ fn Session.step(edit self, names: [Text]) -> Text fails Mistake {
   }
 
   if refusal is some(text) { paragraphs.push(text) }
-  if @game().stage != stage_before { paragraphs.push("You broke it! Repair mode is unlocked.") }
+  if @game().stage != stage_before { paragraphs.push(repair_invitation(@game().original)) }
   paragraphs.join("\n\n")
+}
+
+fn repair_invitation(program: Program) -> Text {
+  example = if program.semaphores.first() is some(semaphore) {
+    "add ann 1 signal {semaphore.name}"
+  } else {
+    "add ann 1 lock {program.locks.last() else panic("a puzzle has a lock or a semaphore")}"
+  }
+
+  """
+    You broke it! Repair mode is unlocked.
+    Insert synchronization with wrap or add, as in: {example}
+    """
+}
+
+// `make_edit` looks up the names in the command, once it's known that the student may repair.
+fn Session.repair(edit self, thread: Str, make_edit: fn(Program) -> Edit fails Mistake) -> Text {
+  edit game = @game()
+  game.check_unlocked()
+  game.repair(find_thread(game.original, thread), make_edit(game.original))
+  @board()
+}
+
+fn find_sync(program: Program, verb: Verb, name: Str) -> Sync fails Mistake {
+  match verb {
+    :lock => :lock(find_lock(program, name))
+    :unlock => :unlock(find_lock(program, name))
+    :wait => :wait(find_semaphore(program, name))
+    :signal => :signal(find_semaphore(program, name))
+  }
+}
+
+fn find_lock(program: Program, name: Str) -> LockId fails Mistake {
+  program.locks.find(name) else fail unknown("lock", program.locks)
+}
+
+fn find_semaphore(program: Program, name: Str) -> SemaphoreId fails Mistake {
+  names = program.semaphores.map(semaphore => semaphore.name)
+  names.find(name) else fail unknown("semaphore", names)
+}
+
+fn unknown(kind: Str, names: [Text]) -> Mistake {
+  choices = if names.is_empty() { "none" } else { names.join(", ") }
+  Mistake { advice: "There's no such {kind}. This puzzle has: {choices}." }
 }
 
 // A thread goes by its name, or by its first letter.
 fn find_thread(program: Program, word: Str) -> ThreadId fails Mistake {
   names = program.threads.map(thread => thread.name)
   names.find_where(name => name == word or name.first_bytes(1) == word)
-    else fail Mistake { advice: "There's no such thread. The threads are {names.join(", ")}." }
+    else fail unknown("thread", names)
 }

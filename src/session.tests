@@ -32,6 +32,7 @@ test "breaking the promise unlocks repair, on that puzzle alone" {
     PROMISE BROKEN: count is 1, and should be 2.
 
     You broke it! Repair mode is unlocked.
+    Insert synchronization with wrap or add, as in: add ann 1 lock m
     """
   _ = session.say("undo\nrestart\nplay mailbox")
   expect session.prompt() == "mailbox/break> "
@@ -67,7 +68,7 @@ test "a deadlock unlocks repair too" {
 
 test "a line with an unknown thread runs nothing" {
   var session = new()
-  expect session.say("step ann zed") == "There's no such thread. The threads are ann, bob."
+  expect session.say("step ann zed") == "There's no such thread. This puzzle has: ann, bob."
   expect session.say("undo") == "There's no step to take back."
 }
 
@@ -75,4 +76,34 @@ test "undo returns to the board before the last step" {
   var session = new()
   before = session.say("play transfer\na a b\nshow")
   expect session.say("a\nundo\nshow") == before
+}
+
+test "nothing can be edited before the puzzle is broken" {
+  var session = new()
+  line = each("add ann 1 lock m", "wrap ann 1 2 m", "remove ann 1", "clear")
+  expect session.say(line) == "Break the program first. That unlocks repair mode."
+}
+
+test "a student edits the program, and can step their own version" {
+  var session = new()
+  expect session.say("a b a b\nwrap ann 1 2 m\nadd bob 1 lock m").starts_with("""
+      ann (r = 0)               bob (r = 0)
+    > 1+ lock m               > 1+ lock m
+      2  r = read count         2  r = read count
+      3  write count = r + 1    3  write count = r + 1
+      4+ unlock m
+
+    """)
+  expect session.say("a b").ends_with("Refused: bob needs m, which ann holds.")
+  expect session.say("remove ann 2").starts_with("You can only remove lines that you added")
+  expect session.say("remove ann 1\na a a").contains("BAD UNLOCK: ann unlocked a lock without")
+  expect session.say("b") == "Refused: this run has already failed. Use undo or restart."
+  expect session.say("clear\nshow") == new().show()
+}
+
+test "a repair can use only the puzzle's locks and semaphores" {
+  var session = new()
+  _ = session.say("a b a b")
+  expect session.say("wrap ann 1 2 n") == "There's no such lock. This puzzle has: m."
+  expect session.say("add ann 1 wait m") == "There's no such semaphore. This puzzle has: none."
 }

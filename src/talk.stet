@@ -31,7 +31,7 @@ pub fn handle_connection(edit connection: listener.Connection) {
       continue
     }
 
-    reply = student.respond(request) catch mistake { mistake.advice }
+    reply = student.respond(request)
     if request is :quit { return connection.send("{reply}\n") }
   }
 }
