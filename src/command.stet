@@ -1,5 +1,9 @@
 // Turns a student's line into a command. Names are looked up later, since they depend on the
 // puzzle.
+import ./search { Budget, max_budget }
+
+// The larger puzzles need more than this, so that every student meets an unfinished search.
+const default_budget = 1000
 
 pub type Command =
   | help
@@ -13,6 +17,7 @@ pub type Command =
   | wrap(thread: Text, first: Int, last: Int, lock: Text)
   | remove(thread: Text, number: Int)
   | clear
+  | defend(Budget)
   | quit
 
 pub type Verb = lock | unlock | wait | signal
@@ -42,6 +47,11 @@ pub fn parse(line: [u8]) -> Command fails Mistake {
     ["remove", thread, word] if word.to_int() is some(number) => :remove(thread, number)
     ["remove", ..] => fail Mistake { advice: "Give a thread and a line, as in: remove ann 1" }
     ["clear"] => :clear
+    ["defend"] => :defend(default_budget)
+    ["defend", word] if word.to_int() is some(number) and Budget.of(number) is some(budget) => {
+      :defend(budget)
+    }
+    ["defend", ..] => fail Mistake { advice: "The budget is a number from 1 to {max_budget}." }
     ["quit" | "exit"] => :quit
     _ if words.all(word => word.size == 1) => :step(words)
     else => fail Mistake { advice: "I don't know that command. Type help to see them all." }
@@ -59,6 +69,8 @@ fn parse_wrap(words: [Text]) -> Command? {
 }
 
 expect parse("add ann 3 signal ready") == :add("ann", 3, :signal, "ready")
+expect parse("defend 200000") == :defend(max_budget)
+expect parse(each("defend 0", "defend -1", "defend 200001", "defend all")) fails Mistake { .. }
 expect parse("wrap b 1 2 m") == :wrap("b", 1, 2, "m")
 
 expect parse(

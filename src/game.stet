@@ -1,10 +1,12 @@
 // A student's progress on one puzzle, and the rules for moving from one stage to the next.
-import ./machine { is_healthy }
+import cores
+import ./machine { failure, is_healthy, replayed }
 import ./program { Program, ThreadId }
 import ./repair { Edit, EditRefusal, is_repair_of }
 import ./run { Run, StepRefusal }
+import ./search { Budget, Verdict, is_unbreakable }
 
-pub type Stage = breaking | repairing
+pub type Stage = breaking | repairing | defended
 
 // The student hasn't broken this puzzle yet.
 pub data RepairLocked {}
@@ -12,6 +14,7 @@ pub data RepairLocked {}
 pub type Game { pub readonly original: Program, pub readonly run: Run, pub readonly stage: Stage }
   claim is_repair_of(@run.program, @original)
   claim if @stage is :breaking { @run.program == @original }
+  claim if @stage is :defended { is_unbreakable(@run.program) }
 
   // The only way out of the first stage is to run the original program into a failure.
   claim every method {
@@ -46,11 +49,31 @@ pub fn Game.repair(edit self, thread: ThreadId, change: Edit) fails RepairLocked
 
   @check_unlocked()
   @run = Run(repair.edited(@run.program, thread, change))
+  @stage = :repairing
 }
 
 pub fn Game.clear_repair(edit self) fails RepairLocked {
   @check_unlocked()
   @run = Run(@original)
+  @stage = :repairing
+}
+
+// Searches the student's version, on another thread so that the rest of the class can play on.
+// Returns none if the search was called off. It restarts the run, so that the student can step a
+// counterexample right away.
+pub fn Game.defend(edit self, budget: Budget) -> Verdict? fails RepairLocked {
+  claim @run.program == old @run.program
+  claim if succeeds and result is some(:correct(_)) { @stage is :defended }
+  claim if succeeds and result is some(:broken(schedule, claimed)) {
+    replayed(@run.program, schedule) is some(state) and failure(@run.program, state) == claimed
+  }
+
+  @check_unlocked()
+  @restart()
+  program = @run.program
+  verdict = try cores.compute(() => search.search(program, budget))
+  if verdict is :correct(_) { @stage = :defended }
+  verdict
 }
 
 pub fn Game.check_unlocked(self) fails RepairLocked {

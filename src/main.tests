@@ -1,4 +1,5 @@
 // These tests run the real main on a simulated network and clock.
+import tasks
 import server/scenarios { checkpoint, send_sigterm, wait, write_bytes }
 
 fn with_server(scenario: fn()) {
@@ -49,5 +50,20 @@ test "a shutdown says goodbye to an idle student, and doesn't wait" with scenari
     expect since.exit_codes() == [0]
     elapsed_ms = checkpoint().at - since.at
     expect elapsed_ms < 1000
+  })
+}
+
+test "students who play at once each get a verdict on their own repair" with scenarios {
+  with_server(() => {
+    repairs = ["", "wrap a 1 2 m\nwrap b 1 2 m\n", "add a 1 unlock m\n"]
+    replies = simulate(only: [], () => tasks.map_index(3, i => {
+      _ = receive("student-{i}")
+      send("student-{i}", "a b a b\n{repairs[i]}defend\n")
+    }))
+
+    expect replies.map(reply => reply.contains("> BROKEN")) == [true, false, true]
+    expect replies.map(reply => reply.contains("> CORRECT")) == [false, true, false]
+    expect replies.map(reply => reply.contains("BAD UNLOCK")) == [false, false, true]
+    expect receive("latecomer").ends_with("counter/break> ")
   })
 }

@@ -19,6 +19,20 @@ pub fn Run.new(take program: Program) -> Run {
   Run { program, schedule: [], state }
 }
 
+// Requires a legal schedule.
+pub fn Run.replay(take program: Program, schedule: [ThreadId]) -> Run {
+  claim result.program == old program and result.schedule == schedule
+
+  var run = Run(program)
+  for at, thread in schedule {
+    invariant run.program == old program and run.schedule == schedule[..at]
+
+    run.step(thread) catch _ { panic("only legal schedules are replayed") }
+  }
+
+  run
+}
+
 pub fn Run.failure(self) -> Failure? { machine.failure(@program, @state) }
 
 pub fn Run.step(edit self, thread: ThreadId) fails StepRefusal {
@@ -42,13 +56,6 @@ pub fn Run.undo(edit self) -> Bool {
   claim @program == old @program
 
   if @schedule.is_empty() { return false }
-  var earlier = Run(@program)
-  for thread in @schedule[..@schedule.size - 1] {
-    invariant earlier.program == @program
-
-    earlier.step(thread) catch _ { panic("a run's own schedule is legal") }
-  }
-
-  self = earlier
+  self = Run.replay(@program, @schedule[..@schedule.size - 1])
   true
 }

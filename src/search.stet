@@ -79,9 +79,12 @@ pub fn search(program: Program, budget: Budget) -> Verdict {
 }
 
 // The schedule that first reached the state at a position.
+// allow(deep-input): it goes one level down for each step, and a run executes each line once.
 fn schedule_to(origins: [Origin], position: Size) -> List<ThreadId> {
   proved require every at, origin in origins { origin.parent <= at }
   claim result == path_to(origins, position)
+  claim terminates
+  decreases position
 
   if position == 0 { return [] }
   origin = origins[position - 1]

@@ -6,6 +6,7 @@ import ./machine
 import ./program { LockId, Program, SemaphoreId, Sync, ThreadId, max_lines }
 import ./puzzles
 import ./repair { Edit, EditRefusal }
+import ./search { Budget }
 import ./view
 
 const help = """
@@ -25,6 +26,9 @@ const help = """
     wrap ann 1 2 m          lock m before ann's line 1, and unlock it after line 2
     remove ann 1            remove a line that you added
     clear                   remove all of them
+    defend                  let me search for a schedule that breaks your version
+    defend 5000             the same, with a budget of that many schedules, each
+                            of which reaches a different state
   """
 
 // There's a game for each puzzle, so switching between them loses nothing.
@@ -39,6 +43,7 @@ fn Session.game(self) -> edit Game { @games[@current] }
 table progress(stage: Stage) -> Str {
   :breaking  => ""
   :repairing => "broken"
+  :defended  => "defended"
 }
 
 pub fn Session.prompt(self) -> Text {
@@ -100,6 +105,7 @@ fn Session.carry_out(edit self, request: Command) -> Text {
       @game().clear_repair()
       @board()
     }
+    :defend(budget) => @defend(budget)
     :quit => "Goodbye."
   }
 }
@@ -177,6 +183,7 @@ fn repair_invitation(program: Program) -> Text {
   """
     You broke it! Repair mode is unlocked.
     Insert synchronization with wrap or add, as in: {example}
+    When you trust your repair, type defend, and I'll be the scheduler.
     """
 }
 
@@ -186,6 +193,11 @@ fn Session.repair(edit self, thread: Str, make_edit: fn(Program) -> Edit fails M
   game.check_unlocked()
   game.repair(find_thread(game.original, thread), make_edit(game.original))
   @board()
+}
+
+fn Session.defend(edit self, budget: Budget) -> Text {
+  verdict = @game().defend(budget) else return "UNFINISHED: my search was called off. Try again."
+  view.verdict(@game().run.program, verdict)
 }
 
 fn find_sync(program: Program, verb: Verb, name: Str) -> Sync fails Mistake {

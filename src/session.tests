@@ -33,6 +33,7 @@ test "breaking the promise unlocks repair, on that puzzle alone" {
 
     You broke it! Repair mode is unlocked.
     Insert synchronization with wrap or add, as in: add ann 1 lock m
+    When you trust your repair, type defend, and I'll be the scheduler.
     """
   _ = session.say("undo\nrestart\nplay mailbox")
   expect session.prompt() == "mailbox/break> "
@@ -80,7 +81,7 @@ test "undo returns to the board before the last step" {
 
 test "nothing can be edited before the puzzle is broken" {
   var session = new()
-  line = each("add ann 1 lock m", "wrap ann 1 2 m", "remove ann 1", "clear")
+  line = each("add ann 1 lock m", "wrap ann 1 2 m", "remove ann 1", "clear", "defend")
   expect session.say(line) == "Break the program first. That unlocks repair mode."
 }
 
@@ -106,4 +107,45 @@ test "a repair can use only the puzzle's locks and semaphores" {
   _ = session.say("a b a b")
   expect session.say("wrap ann 1 2 n") == "There's no such lock. This puzzle has: m."
   expect session.say("add ann 1 wait m") == "There's no such semaphore. This puzzle has: none."
+}
+
+test "the server breaks half a repair, and the student can replay its schedule" {
+  var session = new()
+  expect session.say("a b a b\nwrap ann 1 2 m\na\ndefend") == """
+    BROKEN: this schedule breaks your version, and no shorter one does.
+
+      1.  ann:1  lock m
+      2.  ann:2  r = read count       -> r is 0
+      3.  bob:1  r = read count       -> r is 0
+      4.  ann:3  write count = r + 1  -> count is 1
+      5.  ann:4  unlock m
+      6.  bob:2  write count = r + 1  -> count is 1
+
+    PROMISE BROKEN: count is 1, and should be 2.
+    Variables:  count = 1
+    Locks:      m (free)
+
+    See for yourself: step ann ann bob ann ann bob
+    """
+  expect session.say("step ann ann bob ann ann bob")
+    .ends_with("PROMISE BROKEN: count is 1, and should be 2.")
+}
+
+test "a repair that's stuck from the start is broken by no steps" {
+  var session = new()
+  reply = session.say("play mailbox\nb b a\nadd a 1 wait ready\nadd b 1 wait ready\ndefend")
+  expect reply.starts_with("BROKEN: your version fails before anyone takes a step.\n\nDEADLOCK")
+}
+
+test "a repair counts as defended after a whole search, and until it's edited" {
+  var session = new()
+  expect session.say("a b a b\nwrap a 1 2 m\nwrap b 1 2 m\ndefend 16")
+    .starts_with("UNFINISHED: I stopped at my budget of 16 states, with more left to check.")
+  expect not session.say("list").contains("defended")
+
+  expect session.say("defend 17").starts_with("CORRECT: I checked all 17 reachable states")
+  expect session.say("remove ann 2\na\nlist").contains("defended")
+
+  _ = session.say(each("remove ann 1", "add bob 1 lock m", "clear"))
+  expect not session.say("list").contains("defended")
 }

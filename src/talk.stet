@@ -11,7 +11,7 @@ pub const options: listener.Options = listener.Options {
   idle_timeout: 1h,  // Students stop to think.
   shutdown_timeout: 4s,
   files_per_connection: 0,
-  limits: tasks.Limits { cpu: :per_slice(10s), memory: 2 << 20 },
+  limits: tasks.Limits { cpu: :per_slice(10s), memory: 64 << 20 },
 }
 
 pub fn handle_connection(edit connection: listener.Connection) {

@@ -3,6 +3,7 @@ import unicode
 import ./machine { Failure, Obstacle, State }
 import ./program { Instruction, Program, Source, Sync, ThreadId }
 import ./run { Run }
+import ./search { Verdict, max_budget }
 
 const threads_per_row = 3
 
@@ -178,4 +179,45 @@ pub fn failure(program: Program, state: State, kind: Failure) -> Text {
       "BAD UNLOCK: {program.threads[id].name} unlocked a lock without holding it."
     }
   }
+}
+
+pub fn verdict(program: Program, outcome: Verdict) -> Text {
+  match outcome {
+    :broken(schedule, kind) => counterexample(Run.replay(program, schedule), kind)
+    :correct(states) => {
+      "CORRECT: I checked all {states.with_commas()} reachable states, and no schedule breaks it."
+    }
+    :unfinished(states) => {
+      advice = if states < max_budget {
+        "Give me a larger budget, as in: defend {max_budget}"
+      } else {
+        "That's my largest budget. A repair with fewer lines may have fewer states."
+      }
+
+      """
+        UNFINISHED: I stopped at my budget of {states.with_noun("state", "states")}, with more left to check.
+        I found no failure so far, but that doesn't show that there's none.
+        {advice}
+        """
+    }
+  }
+}
+
+fn counterexample(run: Run, kind: Failure) -> Text {
+  program = run.program
+  ending = [failure(program, run.state, kind)] + status(program, run.state)
+  if run.schedule.is_empty() {
+    return "BROKEN: your version fails before anyone takes a step.\n\n{ending.join("\n")}"
+  }
+
+  names = run.schedule.map(id => program.threads[id].name)
+  """
+    BROKEN: this schedule breaks your version, and no shorter one does.
+
+    {steps(run, 0)}
+
+    {ending.join("\n")}
+
+    See for yourself: step {names.join(" ")}
+    """
 }
