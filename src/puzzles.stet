@@ -3,7 +3,16 @@ import ./program { Instruction, Program, Promise, Semaphore, Variable, thread }
 
 pub data Puzzle { name: Text, title: Text, story: Text, program: Program }
 
-pub const all: List<Puzzle> = [counter(), mailbox(), transfer()]
+pub const all: List<Puzzle> = [
+  counter(),
+  mailbox(),
+  transfer(),
+  doorway(),
+  seat(),
+  meeting(),
+  bakery(),
+  dinner(),
+]
 
 // Finds a puzzle's position from its name, or from its number in the list.
 pub fn find(word: Str) -> Size? {
@@ -83,6 +92,168 @@ fn transfer() -> Puzzle {
       ],
       locks: ["cash_lock", "savings_lock", "gate"],
       promise: Promise { timing: :at_end, terms: [cash, savings], relation: :equals, bound: 100 },
+    },
+  }
+}
+
+fn enter_and_leave(mine: Int, theirs: Int) -> List<Instruction> {
+  [:wait_until(theirs, 0), :write(mine, :constant(1)), :write(mine, :constant(0))]
+}
+
+fn doorway() -> Puzzle {
+  (ann_in, bob_in) = (0, 1)
+  Puzzle {
+    name: "doorway",
+    title: "After you",
+    story: """
+      The darkroom has space for one. ann and bob each wait until the other is
+      out, then go in, and then come out again.
+      """,
+    program: Program {
+      threads: [
+        thread("ann", enter_and_leave(ann_in, bob_in)),
+        thread("bob", enter_and_leave(bob_in, ann_in)),
+      ],
+      variables: [Variable { name: "ann_in" }, Variable { name: "bob_in" }],
+      locks: ["m"],
+      promise: Promise { timing: :always, terms: [ann_in, bob_in], relation: :at_most, bound: 1 },
+    },
+  }
+}
+
+fn booking(seats: Int, ticket: Int) -> List<Instruction> {
+  [
+    :sync(:lock(0)),
+    :read(seats),
+    :sync(:unlock(0)),
+    :write_if_positive(ticket, :constant(1)),
+    :sync(:lock(0)),
+    :write_if_positive(seats, :register_plus(-1)),
+    :sync(:unlock(0)),
+  ]
+}
+
+fn seat() -> Puzzle {
+  (seats, ann_ticket, bob_ticket) = (0, 1, 2)
+  Puzzle {
+    name: "seat",
+    title: "The last seat on the plane",
+    story: """
+      ann and bob both want the last seat. The airline is sure that it's safe,
+      since every use of seats is inside a lock.
+      """,
+    program: Program {
+      threads: [
+        thread("ann", booking(seats, ann_ticket)),
+        thread("bob", booking(seats, bob_ticket)),
+      ],
+      variables: [
+        Variable { name: "seats", initial: 1 },
+        Variable { name: "ann_ticket" },
+        Variable { name: "bob_ticket" },
+      ],
+      locks: ["m", "desk"],
+      promise: Promise {
+        timing: :always,
+        terms: [ann_ticket, bob_ticket],
+        relation: :at_most,
+        bound: 1,
+      },
+    },
+  }
+}
+
+fn exchange(mine: Int, theirs: Int, got: Int) -> List<Instruction> {
+  [:write(mine, :constant(1)), :read(theirs), :write(got, :register_plus(0))]
+}
+
+fn meeting() -> Puzzle {
+  (ann_gift, bob_gift, ann_got, bob_got) = (0, 1, 2, 3)
+  Puzzle {
+    name: "meeting",
+    title: "An exchange of gifts",
+    story: """
+      ann and bob each put down a gift, and then pick up the other's. Nobody
+      should go home with nothing. There are no locks this time.
+      """,
+    program: Program {
+      threads: [
+        thread("ann", exchange(ann_gift, bob_gift, ann_got)),
+        thread("bob", exchange(bob_gift, ann_gift, bob_got)),
+      ],
+      variables: [
+        Variable { name: "ann_gift" },
+        Variable { name: "bob_gift" },
+        Variable { name: "ann_got" },
+        Variable { name: "bob_got" },
+      ],
+      semaphores: [Semaphore { name: "ann_here" }, Semaphore { name: "bob_here" }],
+      promise: Promise { timing: :at_end, terms: [ann_got, bob_got], relation: :equals, bound: 2 },
+    },
+  }
+}
+
+fn bakery() -> Puzzle {
+  (bread, shelf, baked) = (0, 0, 0)
+  bake: List<Instruction> = [
+    :sync(:lock(shelf)),
+    :read(bread),
+    :write(bread, :register_plus(1)),
+    :sync(:signal(baked)),
+    :sync(:unlock(shelf)),
+  ]
+  buy: List<Instruction> = [
+    :sync(:lock(shelf)),
+    :sync(:wait(baked)),
+    :read(bread),
+    :write(bread, :register_plus(-1)),
+    :sync(:unlock(shelf)),
+  ]
+  Puzzle {
+    name: "bakery",
+    title: "Asleep at the counter",
+    story: """
+      There's one loaf on the shelf, and ann is baking another. bob and cy each
+      want one, and will wait for it. The semaphore baked counts what's for sale.
+      """,
+    program: Program {
+      threads: [thread("ann", bake), thread("bob", buy), thread("cy", buy)],
+      variables: [Variable { name: "bread", initial: 1 }],
+      locks: ["shelf", "door"],
+      semaphores: [Semaphore { name: "baked", permits: 1 }, Semaphore { name: "bell" }],
+      promise: Promise { timing: :at_end, terms: [bread], relation: :equals, bound: 0 },
+    },
+  }
+}
+
+fn dinner() -> Puzzle {
+  meals = 0
+  names = ["ann", "bob", "cy", "dee", "eve"]
+  philosophers = List.filled_by(names.size, left => {
+    right = (left + 1) % names.size
+    thread(names[left], [
+      :sync(:lock(left)),
+      :sync(:lock(right)),
+      :read(meals),
+      :write(meals, :register_plus(1)),
+      :sync(:unlock(right)),
+      :sync(:unlock(left)),
+    ])
+  })
+
+  Puzzle {
+    name: "dinner",
+    title: "The dining philosophers",
+    story: """
+      Five philosophers sit at a round table, with a fork between each pair. Each
+      picks up two forks, eats, and adds a meal to the bill. There are two bugs.
+      """,
+    program: Program {
+      threads: philosophers,
+      variables: [Variable { name: "meals" }],
+      locks: ["fork1", "fork2", "fork3", "fork4", "fork5", "bill"],
+      semaphores: [Semaphore { name: "chairs", permits: 4 }],
+      promise: Promise { timing: :at_end, terms: [meals], relation: :equals, bound: 5 },
     },
   }
 }

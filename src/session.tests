@@ -149,3 +149,41 @@ test "a repair counts as defended after a whole search, and until it's edited" {
   _ = session.say(each("remove ann 1", "add bob 1 lock m", "clear"))
   expect not session.say("list").contains("defended")
 }
+
+// A way to break each puzzle, and a repair for it.
+table Solution | attack: Str       | repair: Str {
+  counter      | "a b a b"         | "wrap a 1 2 m; wrap b 1 2 m"
+  mailbox      | "b b a"           | "add a 2 signal ready; add b 1 wait ready"
+  transfer     | "a a a b b b"     | "wrap a 1 4 gate; wrap b 1 4 gate"
+  doorway      | "a b a b"         | "wrap a 1 2 m; wrap b 1 2 m"
+  seat         | "a a a a b b b b" | "wrap a 1 7 desk; wrap b 1 7 desk"
+  meeting      | "a a a b b b"     | "add a 2 signal ann_here; add a 3 wait bob_here; add b 2 signal bob_here; add b 3 wait ann_here"
+  bakery       | "b b b b b c"     | "add a 6 signal bell; add c 1 wait bell"
+  dinner       | "a b c d e"       | "wrap a 1 4 bill; wrap b 1 4 bill; wrap c 1 4 bill; wrap d 1 4 bill; wrap e 1 4 bill"
+}
+
+expect Solution.all.map(solution => copy solution.name) == puzzles.all.map(puzzle => puzzle.name)
+
+test "every puzzle can be broken by hand, and then repaired" {
+  solution = each(Solution.all)
+  var session = new()
+  expect session.say("play {solution.name}\n{solution.attack}").contains("You broke it!")
+  expect session.say("defend 200000").starts_with("BROKEN")
+  _ = session.say(solution.repair.replace("; ", "\n"))
+  expect session.say("defend 200000").starts_with("CORRECT")
+}
+
+test "the philosophers need both bugs mended, and more than the default budget" {
+  var session = new()
+  _ = session.say("play dinner\na b c d e")
+  for name in "abcde".chars {
+    _ = session.say("add {name} 1 wait chairs\nadd {name} 8 signal chairs")
+  }
+
+  expect session.say("defend").starts_with("UNFINISHED")
+  expect session.say("defend 200000").contains("PROMISE BROKEN: meals is 4")
+
+  for name in "abcde".chars { _ = session.say("wrap {name} 4 5 bill") }
+  expect session.say("defend").starts_with("UNFINISHED")
+  expect session.say("defend 200000").starts_with("CORRECT")
+}

@@ -103,18 +103,24 @@ fn status(program: Program, state: State) -> List<Text> {
   }
 
   [
-    labeled("Variables:", values, ", "),
-    labeled("Locks:", locks, ", "),
-    labeled("Semaphores:", semaphores, ", "),
-    labeled("Blocked:", blocked, "\n" + " ".repeat(label_width)),
-    labeled("Can run:", ready, ", "),
+    labeled("Variables:", comma_lines(values)),
+    labeled("Locks:", comma_lines(locks)),
+    labeled("Semaphores:", comma_lines(semaphores)),
+    labeled("Blocked:", blocked),
+    labeled("Can run:", comma_lines(ready)),
   ].filter(line => not line.is_empty())
 }
 
 const label_width = 12
+const items_per_line = 4
 
-fn labeled(label: Str, items: [Text], separator: Str) -> Text {
-  if items.is_empty() { "" } else { label.pad_end(label_width) + items.join(separator) }
+fn comma_lines(items: [Text]) -> List<Text> {
+  items.chunks(items_per_line).map(chunk => chunk.join(", "))
+}
+
+fn labeled(label: Str, lines: [Text]) -> Text {
+  if lines.is_empty() { return "" }
+  label.pad_end(label_width) + lines.join("\n" + " ".repeat(label_width))
 }
 
 pub fn obstacle(program: Program, id: ThreadId, reason: Obstacle) -> Text {
