@@ -10,6 +10,7 @@ pub type Command =
   | list
   | play(puzzle: Text)
   | show
+  | hint
   | step(threads: List<Text>)
   | undo
   | restart
@@ -34,6 +35,7 @@ pub fn parse(line: [u8]) -> Command fails Mistake {
     ["play", puzzle] => :play(puzzle)
     ["play", ..] => fail Mistake { advice: "Name one puzzle, as in: play counter" }
     [] | ["show"] => :show
+    ["hint"] => :hint
     ["step"] => fail Mistake { advice: "Name the threads to run, as in: step ann bob" }
     ["step", ..] => :step(words[1..])
     ["undo"] => :undo

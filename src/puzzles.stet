@@ -1,7 +1,15 @@
 // The puzzles, easiest first. A puzzle's locks and semaphores are all that a repair may use.
 import ./program { Instruction, Program, Promise, Semaphore, Variable, thread }
 
-pub data Puzzle { name: Text, title: Text, story: Text, program: Program }
+pub data Puzzle {
+  name: Text,
+  title: Text,
+  story: Text,
+  attack_hint: Text,
+  repair_hint: Text,
+  lesson: Text,  // shown once a repair has been found correct
+  program: Program,
+}
 
 pub const all: List<Puzzle> = [
   counter(),
@@ -30,6 +38,12 @@ fn counter() -> Puzzle {
       ann and bob each add one to a shared counter. Each thread has a register of
       its own, called r, which holds what it last read.
       """,
+    attack_hint: "What if both threads read before either of them writes?",
+    repair_hint: "Nobody may come between a thread's read and its write.",
+    lesson: """
+      A read and the write that depends on it form a critical section. A lock
+      protects it only if every thread takes that lock.
+      """,
     program: Program {
       threads: [thread("ann", code), thread("bob", code)],
       variables: [Variable { name: "count" }],
@@ -47,6 +61,12 @@ fn mailbox() -> Puzzle {
     story: """
       ann works out the answer and leaves it in a box, and bob puts it on the
       screen. It has always worked on their laptops.
+      """,
+    attack_hint: "Nothing says that ann goes first.",
+    repair_hint: "A lock makes threads take turns, but doesn't say whose turn comes first.",
+    lesson: """
+      Locks give exclusion, and semaphores can give order. A signal is remembered,
+      so it works whether the waiter comes early or late.
       """,
     program: Program {
       threads: [
@@ -84,6 +104,12 @@ fn transfer() -> Puzzle {
       ann moves 10 from cash to savings, while bob moves 10 the other way. Both
       lock each account before they touch it, so no money can go missing.
       """,
+    attack_hint: "Let each banker take one lock.",
+    repair_hint: "Don't let both of them be partway through collecting their locks.",
+    lesson: """
+      A deadlock needs a cycle of threads, each holding what the next one wants.
+      A gate rules that out. In your own code, take locks in one agreed order.
+      """,
     program: Program {
       threads: [thread("ann", payment(cash, savings)), thread("bob", payment(savings, cash))],
       variables: [
@@ -108,6 +134,12 @@ fn doorway() -> Puzzle {
     story: """
       The darkroom has space for one. ann and bob each wait until the other is
       out, then go in, and then come out again.
+      """,
+    attack_hint: "What a thread saw while waiting may no longer be true when it acts.",
+    repair_hint: "Looking and going in have to happen as one.",
+    lesson: """
+      Testing a flag and then setting it leaves a gap. That's why real locks are
+      built on an atomic instruction, such as test-and-set.
       """,
     program: Program {
       threads: [
@@ -142,6 +174,12 @@ fn seat() -> Puzzle {
       ann and bob both want the last seat. The airline is sure that it's safe,
       since every use of seats is inside a lock.
       """,
+    attack_hint: "The lock is let go between the check and the sale.",
+    repair_hint: "Hold a lock from the check to the sale. m can't be locked twice.",
+    lesson: """
+      Locking each access isn't enough. The lock has to cover the whole decision,
+      from the check to the act that relies on it.
+      """,
     program: Program {
       threads: [
         thread("ann", booking(seats, ann_ticket)),
@@ -175,6 +213,12 @@ fn meeting() -> Puzzle {
     story: """
       ann and bob each put down a gift, and then pick up the other's. Nobody
       should go home with nothing. There are no locks this time.
+      """,
+    attack_hint: "One of them may be very quick.",
+    repair_hint: "Each has to wait for the other. Mind the order of signal and wait.",
+    lesson: """
+      That's a rendezvous, which is a barrier for two. Signal first and then wait,
+      or both threads wait forever.
       """,
     program: Program {
       threads: [
@@ -216,6 +260,12 @@ fn bakery() -> Puzzle {
       There's one loaf on the shelf, and ann is baking another. bob and cy each
       want one, and will wait for it. The semaphore baked counts what's for sale.
       """,
+    attack_hint: "Sell the last loaf, and let the next customer in before the baker.",
+    repair_hint: "Another lock won't help. Keep one customer outside until ann has baked.",
+    lesson: """
+      A thread that sleeps while it holds a lock may shut out the very thread that
+      would wake it. Wait first, and lock afterward.
+      """,
     program: Program {
       threads: [thread("ann", bake), thread("bob", buy), thread("cy", buy)],
       variables: [Variable { name: "bread", initial: 1 }],
@@ -247,6 +297,12 @@ fn dinner() -> Puzzle {
     story: """
       Five philosophers sit at a round table, with a fork between each pair. Each
       picks up two forks, eats, and adds a meal to the bill. There are two bugs.
+      """,
+    attack_hint: "Let everyone pick up one fork. Or let two who aren't neighbors eat at once.",
+    repair_hint: "With four chairs there's no cycle. The bill needs protecting too.",
+    lesson: """
+      Mending the bug that you saw doesn't mend the one that you didn't, and a
+      search that stops early can miss it. Only a whole search rules one out.
       """,
     program: Program {
       threads: philosophers,

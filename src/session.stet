@@ -14,6 +14,7 @@ const help = """
     list                    list the puzzles
     play counter            switch to a puzzle, by its name or number
     show                    show this puzzle again
+    hint                    get a nudge
     quit                    leave
   Scheduling
     step ann bob ann        run the next line of each of these threads, in order
@@ -85,6 +86,10 @@ fn Session.carry_out(edit self, request: Command) -> Text {
       @show()
     }
     :show => @show()
+    :hint => {
+      puzzle = puzzles.all[@current]
+      if @game().stage is :breaking { puzzle.attack_hint } else { puzzle.repair_hint }
+    }
     :step(names) => @step(names)
     :undo => {
       if not @game().undo() { fail Mistake { advice: "There's no step to take back." } }
@@ -197,7 +202,16 @@ fn Session.repair(edit self, thread: Str, make_edit: fn(Program) -> Edit fails M
 
 fn Session.defend(edit self, budget: Budget) -> Text {
   verdict = @game().defend(budget) else return "UNFINISHED: my search was called off. Try again."
-  view.verdict(@game().run.program, verdict)
+  report = view.verdict(@game().run.program, verdict)
+  if verdict is not :correct(_) { return report }
+
+  onward = if @games.find_where(game => game.stage is not :defended) is some(at) {
+    "For another, type: play {puzzles.all[at].name}"
+  } else {
+    "You've defended every puzzle. I have no unkindness left."
+  }
+
+  "{report}\n\n{puzzles.all[@current].lesson}\n\n{onward}"
 }
 
 fn find_sync(program: Program, verb: Verb, name: Str) -> Sync fails Mistake {

@@ -187,3 +187,19 @@ test "the philosophers need both bugs mended, and more than the default budget" 
   expect session.say("defend").starts_with("UNFINISHED")
   expect session.say("defend 200000").starts_with("CORRECT")
 }
+
+test "the hint follows the stage" {
+  var session = new()
+  expect session.say("hint") == puzzles.all[0].attack_hint
+  expect session.say("a b a b\nhint") == puzzles.all[0].repair_hint
+}
+
+test "each correct repair earns its lesson and points onward, until none is left" {
+  var session = new()
+  for at, solution in Solution.all {
+    edits = solution.repair.replace("; ", "\n")
+    reply = session.say("play {solution.name}\n{solution.attack}\n{edits}\ndefend 200000")
+    expect reply.contains(puzzles.all[at].lesson)
+    expect reply.ends_with(Solution.all.get(at + 1).map(next => "play {next.name}") else "left.")
+  }
+}

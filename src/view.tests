@@ -24,7 +24,8 @@ test "the board shows threads of different lengths side by side" {
 test "every puzzle fits an 80-column terminal" {
   puzzle = puzzles.all[each(0..puzzles.all.size)]
   program = puzzle.program
-  for text in [puzzle.story, promise(program), board(program, machine.start(program))] {
+  prose = [puzzle.story, puzzle.attack_hint, puzzle.repair_hint, puzzle.lesson].join("\n")
+  for text in [prose, promise(program), board(program, machine.start(program))] {
     for line in text.lines() { expect line.size < 80 }
   }
 }
