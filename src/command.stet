@@ -20,6 +20,7 @@ pub type Command =
   | clear
   | defend(Budget)
   | quit
+  | other(words: List<Text>)  // a step, if they turn out to be threads
 
 pub type Verb = lock | unlock | wait | signal
 
@@ -55,8 +56,7 @@ pub fn parse(line: [u8]) -> Command fails Mistake {
     }
     ["defend", ..] => fail Mistake { advice: "The budget is a number from 1 to {max_budget}." }
     ["quit" | "exit"] => :quit
-    _ if words.all(word => word.size == 1) => :step(words)
-    else => fail Mistake { advice: "I don't know that command. Type help to see them all." }
+    else => :other(words)
   }
 }
 
@@ -80,7 +80,8 @@ expect parse(
 ) fails Mistake { .. }
 
 expect parse("  PLAY\tCounter ") == :play("counter")
-expect parse(each("step a b", "a b")) == :step(["a", "b"])
+expect parse("step a b") == :step(["a", "b"])
 expect parse("") == :show
-expect parse(each("play", "play a b", "list all", "qiut")) fails Mistake { .. }
-expect parse([0xff, 0]) fails Mistake { .. }
+expect parse(each("play", "play a b")) fails Mistake { .. }
+expect parse(each("a b", "list all", "qiut")) is :other(_)
+expect parse([0xff, 0]) is :other(_)

@@ -18,7 +18,7 @@ const help = """
     quit                    leave
   Scheduling
     step ann bob ann        run the next line of each of these threads, in order
-    a b a                   the same, by first letters
+    ann b a                 the same, for short
     undo                    take back one step
     restart                 take back all of them
   Repairing, once you've broken a puzzle
@@ -91,6 +91,13 @@ fn Session.carry_out(edit self, request: Command) -> Text {
       if @game().stage is :breaking { puzzle.attack_hint } else { puzzle.repair_hint }
     }
     :step(names) => @step(names)
+    :other(words) => {
+      _ = find_thread(@game().original, words[0]) catch _ {
+        fail Mistake { advice: "I don't know that command. Type help to see them all." }
+      }
+
+      @step(words)
+    }
     :undo => {
       if not @game().undo() { fail Mistake { advice: "There's no step to take back." } }
       @board()

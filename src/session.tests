@@ -203,3 +203,10 @@ test "each correct repair earns its lesson and points onward, until none is left
     expect reply.ends_with(Solution.all.get(at + 1).map(next => "play {next.name}") else "left.")
   }
 }
+
+test "threads' names are a step by themselves, and other words aren't" {
+  var session = new()
+  expect session.say(each("list all", "qiut", "z", "cy")).starts_with("I don't know that command.")
+  _ = session.say("ann b")
+  expect session.game().run.schedule == [0, 1]
+}

@@ -1,7 +1,7 @@
 // Puts programs and their states into words, for a terminal that's 80 columns wide.
 import unicode
 import ./machine { Failure, Obstacle, State }
-import ./program { Instruction, Program, Source, Sync, ThreadId }
+import ./program { Instruction, Program, Source, Sync, ThreadId, max_threads }
 import ./run { Run }
 import ./search { Verdict, max_budget }
 
@@ -103,19 +103,18 @@ fn status(program: Program, state: State) -> List<Text> {
   }
 
   [
-    labeled("Variables:", comma_lines(values)),
-    labeled("Locks:", comma_lines(locks)),
-    labeled("Semaphores:", comma_lines(semaphores)),
+    labeled("Variables:", comma_lines(values, 4)),
+    labeled("Locks:", comma_lines(locks, 3)),
+    labeled("Semaphores:", comma_lines(semaphores, 4)),
     labeled("Blocked:", blocked),
-    labeled("Can run:", comma_lines(ready)),
+    labeled("Can run:", comma_lines(ready, max_threads)),
   ].filter(line => not line.is_empty())
 }
 
 const label_width = 12
-const items_per_line = 4
 
-fn comma_lines(items: [Text]) -> List<Text> {
-  items.chunks(items_per_line).map(chunk => chunk.join(", "))
+fn comma_lines(items: [Text], per_line: Size) -> List<Text> {
+  items.chunks(per_line).map(chunk => chunk.join(", "))
 }
 
 fn labeled(label: Str, lines: [Text]) -> Text {
