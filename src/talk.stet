@@ -11,6 +11,9 @@ pub const options: listener.Options = listener.Options {
   idle_timeout: 1h,  // Students stop to think.
   shutdown_timeout: 4s,
   files_per_connection: 0,
+  memory_per_connection: 128 << 10,
+
+  // The largest search needs about 20 MB, but only a few run at a time.
   limits: tasks.Limits { cpu: :per_slice(10s), memory: 64 << 20 },
 }
 

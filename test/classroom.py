@@ -1,0 +1,86 @@
+#!/usr/bin/env python3
+"""Runs the built server for a class who all ask for the largest search at once."""
+import os
+import re
+import socket
+import subprocess
+import time
+from concurrent.futures import ThreadPoolExecutor
+
+PORT = int(os.environ["PORT"])
+CLASS_SIZE = int(os.environ.get("CLASS_SIZE", "40"))
+THREADS = ["ann", "bob", "cy", "dee", "eve"]
+
+
+class Student:
+    def __init__(self):
+        self.socket = socket.create_connection(("127.0.0.1", PORT), timeout=100)
+        self.receive()
+
+    def receive(self):
+        reply = b""
+        while not re.search(rb"/(break|repair)> $", reply):
+            chunk = self.socket.recv(65536)
+            assert chunk, f"the server hung up after {reply!r}"
+            reply += chunk
+        return reply.decode()
+
+    def say(self, *lines):
+        for line in lines:
+            self.socket.sendall(line.encode() + b"\n")
+            reply = self.receive()
+        return reply
+
+
+def student_with_longest_program():
+    """Pads all five philosophers to 40 lines, which makes far more states than any budget."""
+    student = Student()
+    student.say("play dinner", "a b c d e")
+    student.say(*[f"add {name} 1 signal chairs" for name in THREADS for _ in range(34)])
+    assert "more than 40 lines" in student.say("add ann 1 signal chairs")
+    return student
+
+
+def check_longest_counterexample():
+    """Holds a lock over 36 lines of each thread, so that the race comes nearly 200 steps in."""
+    student = Student()
+    student.say("play dinner", "a b c d e")
+    for name in THREADS:
+        student.say(*[f"add {name} 1 signal chairs"] * 32)
+        student.say(f"wrap {name} 1 {32 if name == 'ann' else 36} bill")
+    reply = student.say("defend 200000")
+    failure = re.search(r"^PROMISE BROKEN.*", reply, re.M).group()
+    steps = re.search(r"See for yourself: (.*)", reply).group(1)
+    assert len(steps.split()) == 1 + 200, steps
+    assert failure in student.say(steps)
+
+
+def check_class():
+    students = [student_with_longest_program() for _ in range(CLASS_SIZE)]
+    bystander = Student()
+    slowest = 0
+    began = time.monotonic()
+    with ThreadPoolExecutor(CLASS_SIZE) as pool:
+        searches = [pool.submit(student.say, "defend 200000") for student in students]
+        while not all(search.done() for search in searches):
+            asked = time.monotonic()
+            assert "The lost update" in bystander.say("show")
+            slowest = max(slowest, time.monotonic() - asked)
+            time.sleep(0.02)
+    for search in searches:
+        assert search.result().startswith("UNFINISHED: I stopped at my budget of 200,000 states")
+    print(f"{CLASS_SIZE} searches: {time.monotonic() - began:.2f} s; slowest show: {slowest:.3f} s")
+    assert slowest < 5
+
+
+server = subprocess.Popen(
+    [os.environ["PROGRAM"], "--listen", f"127.0.0.1:{PORT}"], stdout=subprocess.PIPE
+)
+try:
+    assert server.stdout.readline().startswith(b"listening on")
+    check_longest_counterexample()
+    check_class()
+    server.terminate()
+    assert server.wait(10) == 0
+finally:
+    server.kill()
