@@ -119,6 +119,15 @@ pub fn step(program: Program, state: State, thread: ThreadId) -> State? {
     }
   }
 
+  // Getting past a lock takes it, and getting past a wait uses up a permit.
+  claim if result is some(after) {
+    match program.threads[thread].lines[state.lines_done[thread]] {
+      :given(:sync(:lock(lock))) | :added(:lock(lock)) => after.holders[lock] == u8(thread)
+      :given(:sync(:wait(id))) | :added(:wait(id)) => after.permits[id] == state.permits[id] - 1
+      else => true
+    }
+  }
+
   if obstacle(program, state, thread) is not none { return none }
   if failure(program, state) is not none { return none }
 

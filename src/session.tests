@@ -210,3 +210,72 @@ test "threads' names are a step by themselves, and other words aren't" {
   _ = session.say("ann b")
   expect session.game().run.schedule == [0, 1]
 }
+
+// Each of these picks from a list, counting round and round it.
+type Pick = u8
+
+type Move =
+  | add(thread: Pick, line: Pick, verb: Verb, name: Pick)
+  | wrap(thread: Pick, first: Pick, last: Pick, lock: Pick)
+  | remove(thread: Pick, line: Pick)
+  | step(thread: Pick)
+  | undo
+
+fn pick(names: [Text], choice: Pick) -> Text {
+  if names.is_empty() { "nothing" } else { names[Int(choice) % names.size] }
+}
+
+fn typed(program: Program, move: Move) -> Text {
+  threads = program.threads.map(thread => thread.name)
+  semaphores = program.semaphores.map(semaphore => semaphore.name)
+  match move {
+    :add(thread, line, verb, name) => {
+      names = if verb is :lock | :unlock { program.locks } else { semaphores }
+      "add {pick(threads, thread)} {line % 8} {verb.name} {pick(names, name)}"
+    }
+    :wrap(thread, first, last, lock) => {
+      "wrap {pick(threads, thread)} {first % 4} {last % 8} {pick(program.locks, lock)}"
+    }
+    :remove(thread, line) => "remove {pick(threads, thread)} {line % 8}"
+    :step(thread) => "step {pick(threads, thread)}"
+    :undo => "undo"
+  }
+}
+
+fn failure_line(reply: Str) -> Text? {
+  line = try reply.lines().first_where(line => {
+    ["PROMISE BROKEN:", "DEADLOCK:", "BAD UNLOCK:"].any(label => line.starts_with(label))
+  })
+
+  copy line
+}
+
+// The proofs end at the search's verdict. This goes on to the words that the student reads.
+test "any printed counterexample can be pasted back, and gives the printed failure" (
+  solution: Solution,
+  starts_repaired: Bool,
+  moves: List<Move>,
+) {
+  var session = new()
+  _ = session.say("play {solution.name}\n{solution.attack}")
+  if starts_repaired { _ = session.say(solution.repair.replace("; ", "\n")) }
+  for move in moves { _ = session.say(typed(session.game().original, move)) }
+
+  report = session.say("defend")
+  expect report.starts_with("CORRECT") == (session.game().stage is :defended)
+  if not report.starts_with("BROKEN") { return }
+
+  (_, steps) = report.cut_text("See for yourself: ")
+  replay = session.say(steps else "show")
+  expect not replay.contains("Refused")
+  expect failure_line(report) is not none and failure_line(replay) == failure_line(report)
+}
+
+test "no line can crash a session" (lines: List<List<u8>>) {
+  var session = new()
+  _ = session.say("a b a b")
+  for line in lines {
+    request = command.parse(line) catch _ { continue }
+    expect not session.respond(request).is_empty()
+  }
+}
