@@ -12,3 +12,15 @@
 4. A search that was cut short is called unfinished, and never correct.
 5. I can repair a puzzle only after I've broken it.
 6. A repair only adds synchronization. The puzzle's own lines and its promise stay as they were.
+
+## Other rules
+- A run ends at its first failure: a broken promise, a deadlock, or unlocking a lock that the thread doesn't hold. Finishing while holding a lock isn't a failure by itself.
+- Each line is one atomic step, and every thread sees a write at once. A lock isn't reentrant, and any waiter may be the next to get a lock or a permit.
+- A repair may use only the locks and semaphores that its puzzle lists. It may serialize the threads completely, and still be correct.
+- `defend` has a budget of 1,000 states unless it's given one, of up to 200,000. It's unfinished only if it meets a new state after using the whole budget, or if the server calls it off.
+- An unfinished search doesn't take back an earlier "correct" for the same version. Any accepted edit does.
+- An accepted edit and `defend` both restart the student's run. Undoing the winning step doesn't lock repair again.
+- A line of steps runs as far as the first that's refused. If it names an unknown thread, none of it runs.
+- Puzzles can be played in any order, and each keeps its progress until the connection ends.
+- Commands ignore case, and an empty line is `show`. An unknown command, or a line over 4,096 bytes, gets advice and leaves the connection open, since students make typos and a connection can affect nothing but itself.
+- A thread has at most 40 lines. A connection is closed after an hour of silence.
