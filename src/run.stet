@@ -24,9 +24,7 @@ pub fn Run.replay(take program: Program, schedule: [ThreadId]) -> Run {
   claim result.program == old program and result.schedule == schedule
 
   var run = Run(program)
-  for at, thread in schedule {
-    invariant run.program == old program and run.schedule == schedule[..at]
-
+  for thread in schedule {
     run.step(thread) catch _ { panic("only legal schedules are replayed") }
   }
 

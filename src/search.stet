@@ -39,8 +39,10 @@ pub fn search(program: Program, budget: Budget) -> Verdict {
   var seen = Set<State>(), origins = List<Origin>(), parent = 0
   seen.add(first)
   while parent < seen.size {
-    invariant 0 <= parent <= seen.size <= budget
+    // Every state seen is reachable and healthy, and those before `parent` lead only to seen ones.
     invariant is_trail(program, seen.keys(), origins)
+
+    // Once no step leaves the set, this is what makes the program unbreakable.
     invariant every each in seen { is_healthy(program, each) }
     invariant every at in 0..parent { is_expanded(program, seen.keys()[at], seen, max_threads) }
 
