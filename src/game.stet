@@ -62,8 +62,17 @@ pub fn Game.clear_repair(edit self) fails RepairLocked {
 // Returns none if the search was called off. It restarts the run, so that the student can step a
 // counterexample right away.
 pub fn Game.defend(edit self, budget: Budget) -> Verdict? fails RepairLocked {
+  claim fails == (old @stage is :breaking)
   claim @run.program == old @run.program
-  claim if succeeds and result is some(:correct(_)) { @stage is :defended }
+  claim if succeeds { @run.schedule.is_empty() } else { self == old self }
+
+  // Only a whole search changes the stage. One that's cut short neither grants nor takes it back.
+  claim if succeeds and result is some(:correct(_)) {
+    @stage is :defended
+  } else {
+    @stage == old @stage
+  }
+
   claim if succeeds and result is some(:broken(schedule, claimed)) {
     replayed(@run.program, schedule) is some(state) and failure(@run.program, state) == claimed
   }

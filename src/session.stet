@@ -6,7 +6,7 @@ import ./machine
 import ./program { LockId, Program, SemaphoreId, Sync, ThreadId, max_lines }
 import ./puzzles
 import ./repair { Edit, EditRefusal }
-import ./search { Budget }
+import ./search { Budget, is_unbreakable }
 import ./view
 
 const help = """
@@ -65,6 +65,17 @@ pub fn Session.greeting(self) -> Text {
 }
 
 pub fn Session.respond(edit self, request: Command) -> Text {
+  // The word that a student reads after a search is true of their version.
+  claim if request is :defend(_) and (old self).game().stage is not :breaking {
+    if result.starts_with("CORRECT:") {
+      is_unbreakable(@game().run.program) and @game().stage is :defended
+    } else if result.starts_with("BROKEN:") {
+      not is_unbreakable(@game().run.program)
+    } else {
+      result.starts_with("UNFINISHED:") and @game().stage == (old self).game().stage
+    }
+  }
+
   @carry_out(request) catch problem {
     match problem {
       Mistake(mistake) => mistake.advice

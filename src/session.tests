@@ -1,3 +1,5 @@
+import tasks
+
 // Sends each line in turn, and returns the last reply.
 fn Session.say(edit self, lines: Str) -> Text {
   var reply = ""
@@ -148,6 +150,22 @@ test "a repair counts as defended after a whole search, and until it's edited" {
 
   _ = session.say(each("remove ann 1", "add bob 1 lock m", "clear"))
   expect not session.say("list").contains("defended")
+}
+
+test "a search that's called off is unfinished, however good the repair is" {
+  var session = new()
+  _ = session.say("a b a b\n" + each("wrap a 1 2 m", "wrap a 1 2 m\nwrap b 1 2 m"))
+  expect tasks.limit_waits(0s, () => session.say("defend"))
+    == "UNFINISHED: my search was called off. Try again."
+  expect session.game().stage == :repairing
+}
+
+test "an unfinished search doesn't take back an earlier verdict of correct" {
+  var session = new()
+  expect session.say("a b a b\nwrap a 1 2 m\nwrap b 1 2 m\ndefend").starts_with("CORRECT")
+  expect session.say("defend 1").starts_with("UNFINISHED")
+  expect tasks.limit_waits(0s, () => session.say("defend")).starts_with("UNFINISHED")
+  expect session.say("list").contains("defended")
 }
 
 // A way to break each puzzle, and a repair for it.

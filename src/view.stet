@@ -187,6 +187,10 @@ pub fn failure(program: Program, state: State, kind: Failure) -> Text {
 }
 
 pub fn verdict(program: Program, outcome: Verdict) -> Text {
+  claim result.starts_with("BROKEN:") == (outcome is :broken(_, _))
+  claim result.starts_with("CORRECT:") == (outcome is :correct(_))
+  claim result.starts_with("UNFINISHED:") == (outcome is :unfinished(_))
+
   match outcome {
     :broken(schedule, kind) => counterexample(Run.replay(program, schedule), kind)
     :correct(states) => {
@@ -209,6 +213,8 @@ pub fn verdict(program: Program, outcome: Verdict) -> Text {
 }
 
 fn counterexample(run: Run, kind: Failure) -> Text {
+  claim result.starts_with("BROKEN:")
+
   program = run.program
   ending = [failure(program, run.state, kind)] + status(program, run.state)
   if run.schedule.is_empty() {
