@@ -25,6 +25,22 @@ pub type Obstacle =
   | waiting_for(VariableId, i16)
 
 pub fn start(program: Program) -> State {
+  claim every thread in 0..max_threads {
+    result.lines_done[thread] == 0 and result.registers[thread] == 0
+  }
+
+  claim every id in 0..max_variables {
+    result.values[id] == if id < program.variables.size { program.variables[id].initial } else { 0 }
+  }
+
+  claim every id in 0..max_semaphores {
+    result.permits[id]
+      == if id < program.semaphores.size { program.semaphores[id].permits } else { 0 }
+  }
+
+  claim every lock in 0..max_locks { result.holders[lock] is none }
+  claim result.bad_unlock_by is none
+
   var state = State {}
   for id, variable in program.variables { state.values[id] = variable.initial }
   for id, semaphore in program.semaphores { state.permits[id] = semaphore.permits }
@@ -39,6 +55,11 @@ pub fn next_instruction(program: Program, state: State, thread: ThreadId) -> Ins
 }
 
 pub fn obstacle(program: Program, state: State, thread: ThreadId) -> Obstacle? {
+  claim (result is none) == is_runnable(program, state, thread)
+
+  // The reason that a student is given is the real one.
+  claim if result is some(reason) { is_stopped_by(program, state, thread, reason) }
+
   instruction = next_instruction(program, state, thread) else return :finished
   match instruction {
     :sync(:lock(lock)) => :lock_held(lock, try state.holders[lock])
@@ -112,6 +133,12 @@ pub fn step(program: Program, state: State, thread: ThreadId) -> State? {
     }
   }
 
+  // The line has its effect, and the rest of the state stays as it was.
+  claim if result is some(after) {
+    due_instruction(program, state, thread) is some(code)
+      and is_effect_of(code, thread, state, after)
+  }
+
   // Nobody loses a lock through another thread's step.
   claim if result is some(after) {
     every lock in 0..max_locks {
@@ -182,6 +209,85 @@ pub spec fn is_runnable(program: Program, state: State, thread: ThreadId) -> Boo
     :given(:sync(:wait(semaphore))) | :added(:wait(semaphore)) => state.permits[semaphore] > 0
     :given(:wait_until(variable, value)) => state.values[variable] == value
     else => true
+  }
+}
+
+// The instruction that a thread has come to, if it has a line left.
+pub spec fn due_instruction(program: Program, state: State, thread: ThreadId) -> Instruction? {
+  if not has_line_left(program, state, thread) { return none }
+  match program.threads[thread].lines[state.lines_done[thread]] {
+    :given(instruction) => instruction
+    :added(sync) => :sync(sync)
+  }
+}
+
+pub spec fn is_stopped_by(
+  program: Program,
+  state: State,
+  thread: ThreadId,
+  reason: Obstacle,
+) -> Bool {
+  code = due_instruction(program, state, thread)
+  match reason {
+    :finished => code is none
+    :lock_held(lock, holder) => code == :sync(:lock(lock)) and state.holders[lock] == holder
+    :no_permit(id) => code == :sync(:wait(id)) and state.permits[id] == 0
+    :waiting_for(id, value) => code == :wait_until(id, value) and state.values[id] != value
+  }
+}
+
+// Says what each register, variable, lock and semaphore holds after a thread runs an instruction.
+pub spec fn is_effect_of(code: Instruction, thread: ThreadId, before: State, after: State) -> Bool {
+  register = before.registers[thread]
+  are_registers_right = every id in 0..max_threads {
+    after.registers[id] == match code {
+      :read(variable) if id == thread => before.values[variable]
+      else => before.registers[id]
+    }
+  }
+
+  are_values_right = every id in 0..max_variables {
+    after.values[id] == match code {
+      :write(target, source) if target == id => stored(source, register)
+      :write_if_positive(target, source) if target == id and register >= 1 =>
+        stored(source, register)
+      else => Int(before.values[id])
+    }
+  }
+
+  are_holders_right = every id in 0..max_locks {
+    holder = before.holders[id]
+    after.holders[id] == match code {
+      :sync(:lock(lock)) if lock == id => some(u8(thread))
+      :sync(:unlock(lock)) if lock == id and holder == u8(thread) => none
+      else => holder
+    }
+  }
+
+  are_permits_right = every id in 0..max_semaphores {
+    after.permits[id] - before.permits[id] == match code {
+      :sync(:signal(semaphore)) if semaphore == id => 1
+      :sync(:wait(semaphore)) if semaphore == id => -1
+      else => 0
+    }
+  }
+
+  is_blame_right = after.bad_unlock_by == match code {
+    :sync(:unlock(lock)) if before.holders[lock] != u8(thread) => some(u8(thread))
+    else => none
+  }
+
+  are_registers_right
+    and are_values_right
+    and are_holders_right
+    and are_permits_right
+    and is_blame_right
+}
+
+spec fn stored(source: Source, register: Int) -> Int {
+  match source {
+    :constant(value) => Int(value)
+    :register_plus(amount) => register + amount
   }
 }
 

@@ -56,6 +56,20 @@ test "only its holder may unlock a lock" {
   expect failure(program, after(program, [0, 1])) == :bad_unlock
 }
 
+test "a bad unlock is blamed on the thread that did it, and leaves the lock with its holder" {
+  program = pair([:sync(:lock(0))], [:sync(:unlock(0))])
+  expect after(program, [1]).bad_unlock_by == 1
+  expect after(program, [0, 1]).bad_unlock_by == 1
+  expect after(program, [0, 1]).holders[0] == 0
+}
+
+test "a register keeps what was read through the writes that follow" {
+  code: List<Instruction> = [:read(0), :write(0, :constant(9)), :write(0, :register_plus(1))]
+  var program = pair(code, [])
+  program.variables[0].initial = 5
+  expect after(program, [0, 0, 0]).values[0] == 6
+}
+
 test "each signal lets one wait through" {
   program = pair([:sync(:signal(0))], [:sync(:wait(0)), :sync(:wait(0))])
   expect step(program, start(program), 1) is none

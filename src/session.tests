@@ -133,6 +133,13 @@ test "the server breaks half a repair, and the student can replay its schedule" 
     .ends_with("PROMISE BROKEN: count is 1, and should be 2.")
 }
 
+test "the server's report and the student's replay both name the thread that unlocked badly" {
+  var session = new()
+  blame = "BAD UNLOCK: bob unlocked a lock without holding it."
+  expect session.say("a b a b\nadd bob 1 unlock m\ndefend").contains(blame)
+  expect session.say("step bob").ends_with(blame)
+}
+
 test "a repair that's stuck from the start is broken by no steps" {
   var session = new()
   reply = session.say("play mailbox\nb b a\nadd a 1 wait ready\nadd b 1 wait ready\ndefend")
