@@ -23,14 +23,49 @@ pub spec fn is_unbreakable(program: Program) -> Bool {
   }
 }
 
+spec fn is_reachable(program: Program, state: State) -> Bool {
+  any schedule: List<ThreadId> { replayed(program, schedule) == state }
+}
+
+// Some legal schedule leads to each of these states, and no two of them are the same.
+spec fn are_distinct_and_reachable(program: Program, states: [State]) -> Bool {
+  states.all_distinct(state => state) and every state in states { is_reachable(program, state) }
+}
+
+pub spec fn has_more_states_than(program: Program, count: Int) -> Bool {
+  any states: List<State> {
+    states.size > count and are_distinct_and_reachable(program, states)
+  }
+}
+
+pub spec fn has_state_count(program: Program, count: Int) -> Bool {
+  any states: List<State> {
+    states.size == count
+      and are_distinct_and_reachable(program, states)
+      and includes_all_reachable(program, states)
+  }
+}
+
+spec fn includes_all_reachable(program: Program, states: [State]) -> Bool {
+  every schedule: List<ThreadId> {
+    if replayed(program, schedule) is some(state) { states.has(state) }
+  }
+}
+
 pub fn search(program: Program, budget: Budget) -> Verdict {
   claim if result is :broken(schedule, claimed) {
     replayed(program, schedule) is some(state) and failure(program, state) == claimed
   }
 
   claim if result is :correct(_) { is_unbreakable(program) }
-  claim if result is :correct(states) { states <= budget }
-  claim if result is :unfinished(states) { states == budget }
+  claim if result is :correct(states) { states <= budget and has_state_count(program, states) }
+
+  // It gives up only when the budget is really too small.
+  claim if result is :unfinished(states) {
+    states == budget and has_more_states_than(program, budget)
+  }
+
+  claim terminates
 
   first = start(program)
   if failure(program, first) is some(found) { return :broken([], found) }
@@ -46,6 +81,8 @@ pub fn search(program: Program, budget: Budget) -> Verdict {
     invariant every each in seen { is_healthy(program, each) }
     invariant every at in 0..parent { is_expanded(program, seen.keys()[at], seen, max_threads) }
 
+    decreases budget - parent
+
     state = copy seen.key_at(parent)
     for thread in 0..max_threads {
       invariant parent < seen.size <= budget and seen.keys()[parent] == state
@@ -56,7 +93,11 @@ pub fn search(program: Program, budget: Budget) -> Verdict {
 
       next = step(program, state, thread) else continue
       if seen.has(next) { continue }
-      if seen.size == budget { return :unfinished(seen.size) }
+      if seen.size == budget {
+        proof overflow_is_real(program, seen.keys(), origins + [Origin { parent, thread }], next)
+        return :unfinished(seen.size)
+      }
+
       if failure(program, next) is some(found) {
         proof trail_replays(program, seen.keys(), origins, parent)
         return :broken(schedule_to(origins, parent) + [thread], found)
@@ -77,6 +118,9 @@ pub fn search(program: Program, budget: Budget) -> Verdict {
     }
   }
 
+  proof trail_is_reachable(program, seen.keys(), origins)
+  prove are_distinct_and_reachable(program, seen.keys())
+  prove includes_all_reachable(program, seen.keys())
   :correct(seen.size)
 }
 
@@ -94,6 +138,7 @@ fn schedule_to(origins: [Origin], position: Size) -> List<ThreadId> {
 }
 
 spec fn path_to(origins: [Origin], position: Int) -> [ThreadId] {
+  claim result.size <= max(position, 0)
   decreases max(position, 0)
 
   origin = origins.get(position - 1) else return []
@@ -125,6 +170,30 @@ proof fn trail_replays(program: Program, states: [State], origins: [Origin], pos
   if position > 0 {
     trail_replays(program, states, origins, origins[position - 1].parent)
   }
+}
+
+proof fn trail_is_reachable(program: Program, states: [State], origins: [Origin]) {
+  require is_trail(program, states, origins), states.size <= max_budget + 1
+  claim every state in states { is_reachable(program, state) }
+
+  prove every at in 0..states.size { is_reachable(program, states[at]) } by {
+    trail_replays(program, states, origins, at)
+    reached_by(program, path_to(origins, at), states[at])
+  }
+}
+
+proof fn reached_by(program: Program, schedule: [ThreadId], state: State) {
+  require schedule.size <= max_budget, replayed(program, schedule) == state
+  claim is_reachable(program, state)
+}
+
+proof fn overflow_is_real(program: Program, states: [State], origins: [Origin], next: State) {
+  require is_trail(program, states + [next], origins), states.size <= max_budget
+  require states.all_distinct(state => state), not states.has(next)
+  claim has_more_states_than(program, states.size)
+
+  trail_is_reachable(program, states + [next], origins)
+  prove are_distinct_and_reachable(program, states + [next])
 }
 
 // A set that has the start, and that no step leaves, has every reachable state.
