@@ -23,6 +23,15 @@ pub spec fn is_unbreakable(program: Program) -> Bool {
   }
 }
 
+// No legal schedule of fewer than this many steps leads to a failure.
+pub spec fn is_safe_below(program: Program, steps: Int) -> Bool {
+  every schedule: List<ThreadId> {
+    if schedule.size < steps and replayed(program, schedule) is some(state) {
+      is_healthy(program, state)
+    }
+  }
+}
+
 spec fn is_reachable(program: Program, state: State) -> Bool {
   any schedule: List<ThreadId> { replayed(program, schedule) == state }
 }
@@ -57,6 +66,7 @@ pub fn search(program: Program, budget: Budget) -> Verdict {
     replayed(program, schedule) is some(state) and failure(program, state) == claimed
   }
 
+  claim if result is :broken(schedule, _) { is_safe_below(program, schedule.size) }
   claim if result is :correct(_) { is_unbreakable(program) }
   claim if result is :correct(states) { states <= budget and has_state_count(program, states) }
 
@@ -73,6 +83,11 @@ pub fn search(program: Program, budget: Budget) -> Verdict {
   // A Set keeps its order, so this is the queue too. `origins[i]` is for the state at i + 1.
   var seen = Set<State>(), origins = List<Origin>(), parent = 0
   seen.add(first)
+
+  // The states before `level_end` are those within `depth` steps of the start.
+  spec var depth = 0
+  spec var level_end = 1
+  proof start_is_first_level(program)
   while parent < seen.size {
     // Every state seen is reachable and healthy, and those before `parent` lead only to seen ones.
     invariant is_trail(program, seen.keys(), origins)
@@ -81,7 +96,14 @@ pub fn search(program: Program, budget: Budget) -> Verdict {
     invariant every each in seen { is_healthy(program, each) }
     invariant every at in 0..parent { is_expanded(program, seen.keys()[at], seen, max_threads) }
 
+    // This is what makes the first failure found a nearest one.
+    invariant 0 <= depth and parent <= level_end <= seen.size
+    invariant is_level(program, seen.keys(), origins, level_end, depth)
     decreases budget - parent
+
+    proof if parent == level_end { next_level(program, seen, origins, level_end, depth) }
+    spec depth = if parent == level_end { depth + 1 } else { depth }
+    spec level_end = if parent == level_end { seen.size } else { level_end }
 
     state = copy seen.key_at(parent)
     for thread in 0..max_threads {
@@ -90,6 +112,7 @@ pub fn search(program: Program, budget: Budget) -> Verdict {
       invariant every each in seen { is_healthy(program, each) }
       invariant every at in 0..parent { is_expanded(program, seen.keys()[at], seen, max_threads) }
       invariant is_expanded(program, state, seen, thread)
+      invariant level_end <= seen.size and is_level(program, seen.keys(), origins, level_end, depth)
 
       next = step(program, state, thread) else continue
       if seen.has(next) { continue }
@@ -102,6 +125,11 @@ pub fn search(program: Program, budget: Budget) -> Verdict {
         proof trail_replays(program, seen.keys(), origins, parent)
         return :broken(schedule_to(origins, parent) + [thread], found)
       }
+
+      proof level_grows(program, seen.keys(), origins, level_end, depth, next, Origin {
+        parent,
+        thread,
+      })
 
       seen.add(next)
       origins.push(Origin { parent, thread })
@@ -160,6 +188,99 @@ spec fn is_expanded(program: Program, state: State, seen: Set<State>, threads: I
   every thread in 0..max_threads {
     if thread < threads and step(program, state, thread) is some(next) { seen.has(next) }
   }
+}
+
+// Every legal schedule of at most `depth` steps leads to one of the first `count` states.
+spec fn covers(program: Program, states: [State], count: Int, depth: Int) -> Bool {
+  every schedule: List<ThreadId> {
+    if schedule.size <= depth and replayed(program, schedule) is some(state) {
+      any at, each in states { at < count and each == state }
+    }
+  }
+}
+
+// The first `count` states are those within `depth` steps, and the rest are at most one further.
+spec fn is_level(
+  program: Program,
+  states: [State],
+  origins: [Origin],
+  count: Int,
+  depth: Int,
+) -> Bool {
+  covers(program, states, count, depth) and every at in 0..states.size {
+    path_to(origins, at).size <= if at < count { depth } else { depth + 1 }
+  }
+}
+
+proof fn start_is_first_level(program: Program) {
+  claim is_level(program, [start(program)], [], 1, 0)
+}
+
+proof fn next_level(program: Program, seen: Set<State>, origins: [Origin], count: Int, depth: Int) {
+  require 0 <= depth, 0 < count <= seen.size, seen.keys()[0] == start(program)
+  require is_level(program, seen.keys(), origins, count, depth)
+  require every at in 0..count { is_expanded(program, seen.keys()[at], seen, max_threads) }
+  claim is_level(program, seen.keys(), origins, seen.size, depth + 1)
+
+  prove every schedule: List<ThreadId> {
+    if schedule.size <= depth + 1 and replayed(program, schedule) is some(state) { seen.has(state) }
+  } by {
+    one_step_further(program, seen, count, depth, schedule)
+  }
+}
+
+proof fn one_step_further(
+  program: Program,
+  seen: Set<State>,
+  count: Int,
+  depth: Int,
+  schedule: List<ThreadId>,
+) {
+  require 0 < count <= seen.size, seen.keys()[0] == start(program)
+  require covers(program, seen.keys(), count, depth), schedule.size <= depth + 1
+  require every at in 0..count { is_expanded(program, seen.keys()[at], seen, max_threads) }
+  claim if replayed(program, schedule) is some(state) { seen.has(state) }
+
+  if schedule.size > 0 {
+    is_covered(program, seen.keys(), count, depth, schedule[..schedule.size - 1])
+  }
+}
+
+// Applies `covers` to one schedule.
+proof fn is_covered(
+  program: Program,
+  states: [State],
+  count: Int,
+  depth: Int,
+  schedule: List<ThreadId>,
+) {
+  require covers(program, states, count, depth), schedule.size <= depth
+  claim if replayed(program, schedule) is some(state) {
+    any at, each in states { at < count and each == state }
+  }
+}
+
+proof fn level_grows(
+  program: Program,
+  states: [State],
+  origins: [Origin],
+  count: Int,
+  depth: Int,
+  next: State,
+  origin: Origin,
+) {
+  require is_level(program, states, origins, count, depth)
+  require states.size == origins.size + 1, origin.parent < count <= states.size
+  claim is_level(program, states + [next], origins + [origin], count, depth)
+
+  prove every at in 0..states.size { path_to(origins + [origin], at) == path_to(origins, at) } by {
+    path_is_kept(origins, origin, at)
+  }
+}
+
+proof fn path_is_kept(origins: [Origin], later: Origin, position: Int) {
+  require 0 <= position <= origins.size
+  claim path_to(origins + [later], position) == path_to(origins, position)
 }
 
 proof fn trail_replays(program: Program, states: [State], origins: [Origin], position: Size) {
