@@ -2,7 +2,7 @@
 import cores
 import ./machine { failure, is_healthy, replayed }
 import ./program { Program, ThreadId }
-import ./repair { Edit, EditRefusal, is_repair_of }
+import ./repair { Edit, EditRefusal, is_edit_of, is_repair_of, refusal_of }
 import ./run { Run, StepRefusal }
 import ./search { Budget, Verdict, is_unbreakable }
 
@@ -44,8 +44,12 @@ pub fn Game.restart(edit self) { @run = Run(@run.program) }
 
 // An edit also restarts the run, whose steps were those of another program.
 pub fn Game.repair(edit self, thread: ThreadId, change: Edit) fails RepairLocked | EditRefusal {
-  claim if old @stage is :breaking { fails }
+  claim succeeds
+    == (old @stage is not :breaking
+      and refusal_of((old @run).program.threads[thread].lines, change) is none)
   claim if fails { self == old self }
+  claim if succeeds { is_edit_of(@run.program, (old @run).program, thread, change) }
+  claim if succeeds { @run.schedule.is_empty() and @stage is :repairing }
 
   @check_unlocked()
   @run = Run(repair.edited(@run.program, thread, change))
@@ -53,6 +57,12 @@ pub fn Game.repair(edit self, thread: ThreadId, change: Edit) fails RepairLocked
 }
 
 pub fn Game.clear_repair(edit self) fails RepairLocked {
+  claim fails == (old @stage is :breaking)
+  claim if fails { self == old self }
+  claim if succeeds {
+    @run.program == @original and @run.schedule.is_empty() and @stage is :repairing
+  }
+
   @check_unlocked()
   @run = Run(@original)
   @stage = :repairing
