@@ -1,6 +1,6 @@
 // A student's progress on one puzzle, and the rules for moving from one stage to the next.
 import cores
-import ./machine { failure, is_healthy, replayed }
+import ./machine { failure, is_healthy, is_runnable, replayed }
 import ./program { Program, ThreadId }
 import ./repair { Edit, EditRefusal, is_edit_of, is_repair_of, refusal_of }
 import ./run { Run, StepRefusal }
@@ -25,12 +25,20 @@ pub type Game { pub readonly original: Program, pub readonly run: Run, pub reado
   }
 
 pub fn Game.new(original: Program) -> Game {
-  claim result.stage is :breaking and result.original == original
+  claim result.stage is :breaking and result.original == original and result.run.schedule.is_empty()
 
   Game { original, run: Run(original), stage: :breaking }
 }
 
 pub fn Game.step(edit self, thread: ThreadId) fails StepRefusal {
+  // Until the run fails, any thread that can run is stepped, and a refusal changes nothing.
+  claim succeeds
+    == (is_runnable(@run.program, old @run.state, thread)
+      and is_healthy(@run.program, old @run.state))
+  claim if succeeds { @run.schedule == old @run.schedule + [thread] } else { self == old self }
+  claim @run.program == old @run.program
+  claim if old @stage is not :breaking { @stage == old @stage }
+
   // Any failure unlocks repair.
   claim if succeeds and not is_healthy(@run.program, @run.state) { @stage is not :breaking }
 
@@ -38,9 +46,25 @@ pub fn Game.step(edit self, thread: ThreadId) fails StepRefusal {
   if @stage is :breaking and @run.failure() is not none { @stage = :repairing }
 }
 
-pub fn Game.undo(edit self) -> Bool { @run.undo() }
+// Returns false if there's no step to take back.
+pub fn Game.undo(edit self) -> Bool {
+  claim result == not (old @run.schedule).is_empty()
+  claim if (old @run.schedule).last() is some(last) {
+    @run.schedule + [last] == old @run.schedule
+  } else {
+    self == old self
+  }
 
-pub fn Game.restart(edit self) { @run = Run(@run.program) }
+  claim @run.program == old @run.program and @stage == old @stage
+
+  @run.undo()
+}
+
+pub fn Game.restart(edit self) {
+  claim @run.schedule.is_empty() and @run.program == old @run.program and @stage == old @stage
+
+  @run = Run(@run.program)
+}
 
 // An edit also restarts the run, whose steps were those of another program.
 pub fn Game.repair(edit self, thread: ThreadId, change: Edit) fails RepairLocked | EditRefusal {

@@ -1,5 +1,5 @@
 // A program partway through a schedule.
-import ./machine { Failure, Obstacle, State, is_healthy, is_runnable, replayed }
+import ./machine { Failure, Obstacle, State, is_healthy, is_runnable, is_stopped_by, replayed }
 import ./program { Program, ThreadId }
 
 pub type Run {
@@ -37,6 +37,8 @@ pub fn Run.step(edit self, thread: ThreadId) fails StepRefusal {
   claim succeeds == (is_runnable(@program, old @state, thread) and is_healthy(@program, old @state))
   claim @program == old @program
   claim @schedule == if succeeds { old @schedule + [thread] } else { old @schedule }
+  claim if fails :cannot_run(reason) { is_stopped_by(@program, @state, thread, reason) }
+  claim if fails :already_failed { not is_healthy(@program, @state) }
 
   @state = machine.step(@program, @state, thread) else {
     if machine.obstacle(@program, @state, thread) is some(reason) {
@@ -52,6 +54,8 @@ pub fn Run.step(edit self, thread: ThreadId) fails StepRefusal {
 // Takes back the last step. Returns false if there's none.
 pub fn Run.undo(edit self) -> Bool {
   claim @program == old @program
+  claim result == not (old @schedule).is_empty()
+  claim @schedule == (old @schedule)[..max((old @schedule).size - 1, 0)]
 
   if @schedule.is_empty() { return false }
   self = Run.replay(@program, @schedule[..@schedule.size - 1])

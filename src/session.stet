@@ -65,6 +65,10 @@ pub fn Session.greeting(self) -> Text {
 }
 
 pub fn Session.respond(edit self, request: Command) -> Text {
+  // Nothing that's done on one puzzle touches another.
+  claim @games.size == (old @games).size
+    and every at, game in @games { at == old @current or game == (old @games)[at] }
+
   // The word that a student reads after a search is true of their version.
   claim if request is :defend(_) and (old self).game().stage is not :breaking {
     if result.starts_with("CORRECT:") {
