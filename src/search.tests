@@ -1,4 +1,5 @@
-import ./program { Instruction, Promise, Semaphore, Variable, thread }
+import ./plain
+import ./program { Instruction, Promise, Relation, Semaphore, Timing, Variable, thread }
 
 fn counting(threads: [List<Instruction>], bound: i16) -> Program {
   Program {
@@ -88,4 +89,68 @@ test "agrees with trying every schedule" (
   // A smaller budget gives the same verdict, unless there really were more states than it allows.
   limited = search(program, budget)
   expect limited == verdict or (limited == :unfinished(budget) and census.states.size > budget)
+}
+
+type Small = i16 where 0 <= it <= 2
+type Threads = List<Pieces> where it.size <= max_threads
+
+// Everything about a random program but its threads.
+data Setting {
+  timing: Timing,
+  relation: Relation,
+  bound: Small,
+  counts_y: Bool,
+  x: Small,
+  permits: Small,
+}
+
+fn program_with(threads: [Pieces], setting: Setting) -> Program {
+  var program =
+    counting(threads.map(pieces => pieces.map(piece => instruction_of(piece))), setting.bound)
+  program.promise.timing = setting.timing
+  program.promise.relation = setting.relation
+  if setting.counts_y { program.promise.terms.push(1) }
+  program.variables[0].initial = setting.x
+  program.semaphores[0].permits = u8(setting.permits)
+  program
+}
+
+fn expect_model_agrees(program: Program, budget: Budget) {
+  census = plain.census(program, budget)
+  match search(program, budget) {
+    :broken(schedule, kind) => {
+      expect schedule.size == census.shortest_failure
+      expect plain.replayed(program, schedule) is some(world)
+        and plain.failure(program, world) == kind
+    }
+    :correct(states) => expect census == plain.Census { states } and states <= budget
+    :unfinished(states) => expect states == budget and census.states > budget
+  }
+}
+
+test "agrees with the plain model, for up to five threads and any kind of promise" (
+  threads: Threads,
+  setting: Setting,
+  budget: SmallBudget,
+) {
+  program = program_with(threads, setting)
+  expect_model_agrees(program, budget)
+  expect_model_agrees(program, max_budget)
+}
+
+test "agrees with the plain model on a race between any two of five threads" {
+  (first, second) = (each(0..max_threads), each(0..max_threads))
+  threads = List.filled_by(max_threads, id => {
+    if id == first or id == second { copy racy } else { [Instruction.read(1)] }
+  })
+
+  expect_model_agrees(counting(threads, if first == second { 1 } else { 2 }), max_budget)
+}
+
+test "a promise that's always due is broken by a value that doesn't last" {
+  blip: List<Instruction> = [:write(0, :constant(1)), :write(0, :constant(0))]
+  var program = counting([[], [], [], [], blip], 0)
+  expect search(program, max_budget) == :correct(3)
+  program.promise.timing = :always
+  expect search(program, max_budget) == :broken([4], :broken_promise)
 }
