@@ -1,4 +1,5 @@
 import tasks
+import ./plain_game { PlainGame }
 
 // Sends each line in turn, and returns the last reply.
 fn Session.say(edit self, lines: Str) -> Text {
@@ -294,6 +295,69 @@ test "any printed counterexample can be pasted back, and gives the printed failu
   replay = session.say(steps else "show")
   expect not replay.contains("Refused")
   expect failure_line(report) is not none and failure_line(replay) == failure_line(report)
+}
+
+type SmallBudget = Int where 1 <= it <= 300
+
+// Random steps seldom break a puzzle or repair it, so `attack` and `solve` type its Solution.
+type Turn =
+  | move(Move)
+  | steps([Pick; 4])
+  | restart
+  | clear
+  | defend(SmallBudget)
+  | play(Solution)
+  | attack
+  | solve
+
+fn typed_lines(puzzle: Solution, turn: Turn) -> Text {
+  program = puzzles.all[Int(puzzle)].program
+  threads = program.threads.map(thread => thread.name)
+  match turn {
+    :move(move) => typed(program, move)
+    :steps(choices) => "step " + choices.map(choice => pick(threads, choice)).join(" ")
+    :restart => "restart"
+    :clear => "clear"
+    :defend(budget) => "defend {budget}"
+    :play(other) => "play {other.name}"
+    :attack => "restart\nstep {puzzle.attack}"
+    :solve => "clear\n{puzzle.repair.replace("; ", "\n")}\ndefend 300"
+  }
+}
+
+fn expect_model_agrees(turns: [Turn]) {
+  var session = new(), current = Solution.counter
+  var models = puzzles.all.map(puzzle => PlainGame(puzzle.program))
+  for turn in turns {
+    if turn is :play(other) { current = other }
+    for line in typed_lines(current, turn).lines() {
+      edit model = models[Int(current)]
+      model.check(line, session.say(line))
+      expect session.game().run.program == model.program
+      expect session.game().run.schedule == model.schedule
+      expect session.prompt()
+        == "{current.name}/{if model.is_broken { "repair" } else { "break" }}> "
+    }
+
+    for at, row in session.say("list").lines() {
+      expect row.ends_with(" defended") == models[at].is_defended
+      expect row.ends_with(" broken") == (models[at].is_broken and not models[at].is_defended)
+    }
+  }
+}
+
+test "a whole dialogue agrees with the plain model" (
+  puzzle: Solution,
+  starts_broken: Bool,
+  turns: List<Turn>,
+) {
+  opening: List<Turn> = if starts_broken { [:play(puzzle), :attack] } else { [:play(puzzle)] }
+  expect_model_agrees(opening + turns + [:defend(300)])
+}
+
+test "every puzzle's solution agrees with the plain model, and so does taking it back" {
+  puzzle = each(Solution.all)
+  expect_model_agrees([:play(puzzle), :attack, :defend(300), :solve, :attack, :defend(1), :clear])
 }
 
 test "no line can crash a session" (lines: List<List<u8>>) {
