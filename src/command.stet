@@ -71,6 +71,7 @@ fn parse_wrap(words: [Text]) -> Command? {
 }
 
 expect parse("add ann 3 signal ready") == :add("ann", 3, :signal, "ready")
+expect parse("defend") == :defend(1000)
 expect parse("defend 200000") == :defend(max_budget)
 expect parse(each("defend 0", "defend -1", "defend 200001", "defend all")) fails Mistake { .. }
 expect parse("wrap b 1 2 m") == :wrap("b", 1, 2, "m")

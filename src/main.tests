@@ -15,6 +15,8 @@ test "the server speaks first, forgives a typo and hangs up on quit" with scenar
   with_server(() => {
     expect receive("a").starts_with("PLAY THE UNKIND SCHEDULER\n")
     expect send("a", "qiut\n").starts_with("I don't know that command.")
+    expect send("a", "defend all\n")
+      == "The budget is a number from 1 to 200000.\n\ncounter/break> "
 
     reply = write_bytes("a", "quit\r\n", 1s)
     expect reply.bytes() == "Goodbye.\n"

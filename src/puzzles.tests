@@ -1,3 +1,4 @@
+import ./command
 import ./machine
 import ./search
 
@@ -8,4 +9,33 @@ test "every puzzle starts out healthy, and can be broken" {
   program = all[each(0..all.size)].program
   expect machine.failure(program, machine.start(program)) is none
   expect search.search(program, search.max_budget) is :broken(_, :broken_promise | :deadlock)
+}
+
+// A counterexample names threads, so it only replays if each name leads back to its own thread.
+test "a student can type every name in a puzzle, and no two can be confused" {
+  program = all[each(0..all.size)].program
+  threads = program.threads.map(thread => thread.name)
+  initials = threads.map(name => copy name.first_bytes(1))
+  semaphores = program.semaphores.map(semaphore => semaphore.name)
+  for names in [threads, initials, program.locks, semaphores] {
+    expect Set.of(names).size == names.size
+    for name in names { expect command.parse(name) == :other([name]) }
+  }
+}
+
+// A repair can allow schedules that the original doesn't, so searching the original can't show
+// this.
+test "no schedule can overflow a value, and a student can remove none of a puzzle's lines" {
+  program = all[each(0..all.size)].program
+  var furthest = program.variables.sum(variable => Int(variable.initial).abs())
+  for line in program.threads.flat_map(thread => thread.lines) {
+    expect line is :given(_)
+    if line is :given(:write(_, source) | :write_if_positive(_, source)) {
+      furthest += match source {
+        :constant(amount) | :register_plus(amount) => Int(amount).abs()
+      }
+    }
+  }
+
+  expect furthest <= i16.max_value()
 }

@@ -1,3 +1,4 @@
+import ./program { Semaphore }
 import ./puzzles
 
 fn program_of(name: Str) -> Program {
@@ -6,6 +7,48 @@ fn program_of(name: Str) -> Program {
 
 expect promise(program_of("transfer"))
   == "Promise: once every thread has finished, cash + savings is 100."
+
+expect promise(program_of("doorway")) == "Promise: at every moment, ann_in + bob_in is at most 1."
+
+// The proofs are about what runs, so a student can rely on them only if the board says the same.
+test "each kind of line is shown as what it does" {
+  cases: List<(Instruction, Text)> = [
+    (:read(1), "r = read shown"),
+    (:write(1, :constant(7)), "write shown = 7"),
+    (:write(0, :register_plus(0)), "write box = r"),
+    (:write(0, :register_plus(3)), "write box = r + 3"),
+    (:write(0, :register_plus(-3)), "write box = r - 3"),
+    (:write_if_positive(1, :constant(7)), "if r > 0: write shown = 7"),
+    (:wait_until(1, 7), "wait until shown is 7"),
+    (:sync(:lock(1)), "lock n"),
+    (:sync(:unlock(1)), "unlock n"),
+    (:sync(:wait(1)), "wait done"),
+    (:sync(:signal(1)), "signal done"),
+  ]
+
+  var program = program_of("mailbox")
+  program.locks.push("n")
+  program.semaphores.push(Semaphore { name: "done" })
+  for (code, text) in cases { expect instruction(program, code) == text }
+}
+
+test "a blocked thread is told what it's waiting for" {
+  expect obstacle(program_of("transfer"), 1, :lock_held(2, 1))
+    == "bob needs gate, but already holds it"
+  expect obstacle(program_of("meeting"), 0, :no_permit(1)) == "ann needs a signal on bob_here"
+  expect obstacle(program_of("doorway"), 0, :waiting_for(1, 0)) == "ann needs bob_in to be 0"
+}
+
+test "steps say whether a conditional write happened, and the board shows each register" {
+  run = Run.replay(program_of("seat"), [1, 1, 1, 1, 1, 1, 1, 0, 0, 0, 0])
+  lines = steps(run, 0).lines().map(line => line.words().list().join(" "))
+  expect lines[1] == "2. bob:2 r = read seats -> r is 1"
+  expect lines[3] == "4. bob:4 if r > 0: write bob_ticket = 1 -> bob_ticket is 1"
+  expect lines[10] == "11. ann:4 if r > 0: write ann_ticket = 1 -> skipped"
+
+  shown = board(run.program, run.state)
+  expect ["ann (r = 0)", "bob (r = 1)", "\n> 5  lock m"].all(part => shown.contains(part))
+}
 
 test "the board shows threads of different lengths side by side" {
   program = program_of("mailbox")
