@@ -360,6 +360,20 @@ test "every puzzle's solution agrees with the plain model, and so does taking it
   expect_model_agrees([:play(puzzle), :attack, :defend(300), :solve, :attack, :defend(1), :clear])
 }
 
+test "the philosophers' thousands of states are reported as the plain model counts them" {
+  var session = new(), model = PlainGame(puzzles.all[Int(Solution.dinner)].program)
+  var lines = "play dinner\nstep a b c d e"
+  for name in "abcde".chars {
+    lines += "\nwrap {name} 3 4 bill\nadd {name} 1 wait chairs\nadd {name} 10 signal chairs"
+  }
+
+  for line in (lines + "\ndefend 1000\ndefend 200000").lines() {
+    model.check(line, session.say(line))
+  }
+
+  expect model.is_defended
+}
+
 test "no line can crash a session" (lines: List<List<u8>>) {
   var session = new()
   _ = session.say("a b a b")

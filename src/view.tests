@@ -50,6 +50,12 @@ test "steps say whether a conditional write happened, and the board shows each r
   expect ["ann (r = 0)", "bob (r = 1)", "\n> 5  lock m"].all(part => shown.contains(part))
 }
 
+test "an unfinished search suggests a larger budget only if there is one" {
+  program = program_of("dinner")
+  expect verdict(program, :unfinished(max_budget - 1)).ends_with("as in: defend 200000")
+  expect verdict(program, :unfinished(max_budget)).contains("That's my largest budget.")
+}
+
 test "the board shows threads of different lengths side by side" {
   program = program_of("mailbox")
   expect board(program, machine.start(program)) == """
