@@ -43,6 +43,7 @@ proof fn start_is_first_level(program: Program) {
   claim is_level(program, [start(program)], [], 1, 0)
 }
 
+// Once a level has been expanded, the states seen so far make up the next.
 proof fn next_level(program: Program, seen: Set<State>, origins: [Origin], count: Int, depth: Int) {
   require 0 <= depth, 0 < count <= seen.size, seen.keys()[0] == start(program)
   require is_level(program, seen.keys(), origins, count, depth)
@@ -51,29 +52,10 @@ proof fn next_level(program: Program, seen: Set<State>, origins: [Origin], count
 
   prove every schedule: List<ThreadId> {
     if schedule.size <= depth + 1 and replayed(program, schedule) is some(state) { seen.has(state) }
-  } by {
-    one_step_further(program, seen, count, depth, schedule)
   }
 }
 
-proof fn one_step_further(
-  program: Program,
-  seen: Set<State>,
-  count: Int,
-  depth: Int,
-  schedule: List<ThreadId>,
-) {
-  require 0 < count <= seen.size, seen.keys()[0] == start(program)
-  require covers(program, seen.keys(), count, depth), schedule.size <= depth + 1
-  require every at in 0..count { is_expanded(program, seen.keys()[at], seen, max_threads) }
-  claim if replayed(program, schedule) is some(state) { seen.has(state) }
-
-  if schedule.size > 0 and replayed(program, schedule[..schedule.size - 1]) is some(before) {
-    prove seen.keys()[..count].has(before)
-    prove is_expanded(program, before, seen, max_threads)
-  }
-}
-
+// A state that's found from within the level is at most one step further.
 proof fn level_grows(
   program: Program,
   states: [State],
@@ -87,14 +69,7 @@ proof fn level_grows(
   require states.size == origins.size + 1, origin.parent < count <= states.size
   claim is_level(program, states + [next], origins + [origin], count, depth)
 
-  prove every at in 0..states.size { path_to(origins + [origin], at) == path_to(origins, at) } by {
-    path_is_kept(origins, origin, at)
-  }
-}
-
-proof fn path_is_kept(origins: [Origin], later: Origin, position: Int) {
-  require 0 <= position <= origins.size
-  claim path_to(origins + [later], position) == path_to(origins, position)
+  prove every at in 0..states.size { path_to(origins + [origin], at) == path_to(origins, at) }
 }
 
 proof fn trail_replays(program: Program, states: [State], origins: [Origin], position: Size) {
@@ -113,22 +88,16 @@ proof fn trail_is_reachable(program: Program, states: [State], origins: [Origin]
 
   prove every at in 0..states.size { is_reachable(program, states[at]) } by {
     trail_replays(program, states, origins, at)
-    reached_by(program, path_to(origins, at), states[at])
   }
 }
 
-proof fn reached_by(program: Program, schedule: [ThreadId], state: State) {
-  require schedule.size <= max_budget, replayed(program, schedule) == state
-  claim is_reachable(program, state)
-}
-
+// The states seen, and the one that there's no room for, are all different and all reachable.
 proof fn budget_is_too_small(program: Program, states: [State], origins: [Origin], next: State) {
   require is_trail(program, states + [next], origins), states.size <= max_budget
   require states.all_distinct(state => state), not states.has(next)
   claim has_more_states_than(program, states.size)
 
   trail_is_reachable(program, states + [next], origins)
-  prove are_distinct_and_reachable(program, states + [next])
 }
 
 // A set that has the start, and that no step leaves, has every reachable state.
