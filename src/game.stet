@@ -4,7 +4,9 @@ import ./machine { failure, is_healthy, is_runnable, replayed }
 import ./program { Program, ThreadId }
 import ./repair { Edit, EditRefusal, is_edit_of, is_repair_of, refusal_of }
 import ./run { Run, StepRefusal }
-import ./search { Budget, Verdict, is_unbreakable }
+import ./search {
+  Budget, Verdict, has_more_states_than, has_state_count, is_safe_below, is_unbreakable,
+}
 
 pub type Stage = breaking | repairing | defended
 
@@ -109,6 +111,15 @@ pub fn Game.defend(edit self, budget: Budget) -> Verdict? fails RepairLocked {
 
   claim if succeeds and result is some(:broken(schedule, claimed)) {
     replayed(@run.program, schedule) is some(state) and failure(@run.program, state) == claimed
+  }
+
+  // All else that the student is told is true of their own version and their own budget.
+  claim if succeeds and result is some(verdict) {
+    match verdict {
+      :broken(schedule, _) => is_safe_below(@run.program, schedule.size)
+      :correct(states) => states <= budget and has_state_count(@run.program, states)
+      :unfinished(states) => states == budget and has_more_states_than(@run.program, budget)
+    }
   }
 
   @check_unlocked()
