@@ -23,27 +23,45 @@ Commands are lines of text. Every reply ends with a prompt, such as `counter/bre
 
 ## What's proved
 These hold for any program, and not just the eight puzzles.
-- A blocked thread is never stepped, and until a run fails, any other thread with a line left can be. Passing a lock takes it, passing a semaphore's wait uses a permit, and no thread's step takes a lock from another.
-- A state is called a failure exactly when it's a deadlock, breaks the promise, or follows an unlock that was marked as bad.
-- A counterexample from the search is a legal schedule, and ends in the failure that the search names.
-- The search says "correct" only if no legal schedule leads to a failure, so a search that's cut short can't hide one behind that word. A puzzle counts as defended only while that's true of its current version.
-- Repair unlocks when, and only when, the student runs the original program into a failure. No repair changes the puzzle's own lines, their order, the starting values or the promise.
 
-The proofs cover calls that return. They don't rule out a panic, which would end that student's connection.
+**Running threads**
+- A run starts with the puzzle's values and permits, with every lock free and every register 0.
+- A blocked thread is never stepped, and until a run fails, a game accepts the step of any other thread with a line left. A refused step changes nothing, and the obstacle that's found for a thread is the real one.
+- A step does exactly what its read, write, wait, signal, lock or unlock says, and changes nothing else. An unlock is bad exactly when its thread doesn't hold the lock, and that thread is the one recorded.
+- A state is called a failure exactly when it's a deadlock, breaks the promise, or follows a bad unlock.
+- Undo takes back just the last step, and restart takes back all of them. Neither changes the repair or the student's progress.
+
+**The server's search**
+- A counterexample is a legal schedule, it ends in the failure that the search names, and no shorter schedule fails.
+- The search says "correct" only if no legal schedule leads to a failure, and its count is then exactly the number of reachable states. A puzzle counts as defended only while no schedule can break its current version.
+- The search ends, and it says "unfinished" only if there are more reachable states than its budget.
+- Once repair is unlocked, the reply to `defend` begins with `CORRECT:` only if no schedule breaks the student's version, with `BROKEN:` only if one does, and otherwise with `UNFINISHED:`, which leaves their progress as it was. That includes a search that's called off.
+
+**Repairs**
+- Repair unlocks when, and only when, the student runs the original program into a failure.
+- No repair changes the puzzle's own lines, their order, the threads' names, the starting values or the promise.
+- An accepted edit is the one that the game was given, in that thread alone. It restarts the run, and takes back "defended".
+- Once repair is unlocked, an edit is refused exactly when its line isn't there, it would remove one of the puzzle's own, or the thread would get too long. A refused edit changes nothing.
+- No command changes any puzzle but the current one.
+
+### Where the proofs stop
+- They begin once a typed line has been turned into threads, numbers and edits. They end before the reply is worded, apart from the first word of a verdict.
+- They cover calls that return, and assume that a step does. They don't rule out a panic, which would end that student's connection. Indexes and arithmetic are checked at run time, so a value that went past 16 bits would panic, and not wrap.
+- They don't say when a search is called off.
 
 ## What's only tested
-- What reads, writes, signals and unlocks do, including which unlocks are bad, and the values that a run starts with.
-- That the search gives up only when there are more states than its budget, counts states exactly, and finds a shortest counterexample. It's compared with a plain search of every schedule, on random programs.
-- Reading commands and wording replies. For random repairs, the printed counterexample is pasted back, and has to give the printed failure.
-- That each puzzle can be broken, and can be repaired within the largest budget.
+- Reading commands, looking up names and wording replies, including the numbers and the schedule in a verdict. Random dialogues on every puzzle are checked against a plain model that shares no logic with the server. For random repairs, the printed counterexample is also pasted back, and has to give the printed failure.
+- That the claims describe the game that was meant. The search is compared with the same plain model, on random programs of up to five threads, with every kind of promise.
+- That each puzzle can be broken, and can be repaired within the largest budget, that its names can't be confused, and that its values can't overflow.
 - That students don't affect one another, and that the server stays responsive while 40 of them run the largest search (test/classroom.py).
 
 ## The files in src/
 | File | What it has |
 |-|-|
 | program, machine | The threads' instructions, and what one step does |
-| search | The server's bounded search |
+| search, search_proof | The server's bounded search, and the lemmas for its claims |
 | run, repair, game | A student's schedule, edits and progress on one puzzle |
 | puzzles | The puzzles. To add one, also give it a row in `Solution`, in session.tests |
 | command, session, view | The dialogue |
 | main, talk | The listener and each connection |
+| plain.tests, plain_game.tests | The plain models of the threads and of the dialogue |

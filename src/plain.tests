@@ -1,5 +1,5 @@
-// A slow, plain model of the threads, written from NOTES.md. It calls nothing in machine or search,
-// so that one slip can't change both sides of a comparison.
+// A slow, plain model of the threads' rules in NOTES.md. It calls nothing in machine or search, so
+// that one slip can't change both sides of a comparison.
 import ./machine { Failure }
 import ./program { Instruction, Program, Source, ThreadId }
 

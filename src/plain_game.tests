@@ -1,4 +1,4 @@
-// A plain model of one puzzle's dialogue, written from NOTES.md. It's given each line that a
+// A plain model of one puzzle's dialogue, by the rules in NOTES.md. It's given each line that a
 // student typed and the reply that they got, and checks the reply's facts against its own.
 import ./plain { World }
 import ./program { Line, Program, Sync, ThreadId }
