@@ -214,6 +214,12 @@ test "the philosophers need both bugs mended, and more than the default budget" 
   expect session.say("defend 200000").starts_with("CORRECT")
 }
 
+test "the bakery isn't repaired by a signal for a loaf that nobody has baked" {
+  var session = new()
+  _ = session.say("play bakery\nb b b b b c\nadd {each("ann", "bob", "cy")} 1 signal baked")
+  expect session.say("defend").contains("PROMISE BROKEN: bread is -1")
+}
+
 test "the hint follows the stage" {
   var session = new()
   expect session.say("hint") == puzzles.all[0].attack_hint
