@@ -1,5 +1,6 @@
 import ./command
 import ./machine
+import ./program { max_threads }
 import ./search
 
 expect find("mailbox") == find("2")
@@ -38,4 +39,27 @@ test "no schedule can overflow a value, and a student can remove none of a puzzl
   }
 
   expect furthest <= i16.max_value()
+}
+
+// Every variable counts something, such as loaves or seats. A repair only chooses among the orders
+// of a puzzle's reads and writes, so trying all of those orders covers every repair.
+test "no repair can be called correct if it lets a count go below zero" {
+  var program = copy all[each(0..all.size)].program
+  for edit code in program.threads {
+    code.lines.retain(line => line.instruction() is not :sync(_) | :wait_until(_, _))
+  }
+
+  var round = Set.of([machine.start(program)])
+  while not round.is_empty() {
+    var next_round = Set<machine.State>()
+    for state in round {
+      if machine.failure(program, state) is not none { continue }
+      expect state.values.all(value => value >= 0)
+      for id in 0..max_threads {
+        if machine.step(program, state, id) is some(next) { next_round.add(next) }
+      }
+    }
+
+    round = next_round
+  }
 }

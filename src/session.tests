@@ -199,6 +199,15 @@ test "every puzzle can be broken by hand, and then repaired" {
   expect session.say("defend 200000").starts_with("CORRECT")
 }
 
+test "the edit that's offered as an example is accepted, and doesn't win the puzzle" {
+  solution = each(Solution.all)
+  var session = new()
+  (_, example) = session.say("play {solution.name}\n{solution.attack}").cut_text("as in: ")
+  _ = session.say((example else panic("no example")).lines()[0])
+  expect session.game().run.program != session.game().original
+  expect session.say("defend 200000").starts_with("BROKEN")
+}
+
 test "the philosophers need both bugs mended, and more than the default budget" {
   var session = new()
   _ = session.say("play dinner\na b c d e")
