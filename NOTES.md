@@ -11,10 +11,11 @@
 3. My repair is called correct only if no schedule at all can break it, and only until I change it.
 4. A search that was cut short is called unfinished, and never correct.
 5. I can repair a puzzle only after I've broken it.
-6. A repair only adds synchronization. The puzzle's own lines and its promise stay as they were.
+6. A repair only adds synchronization. The puzzle's own lines and its promises stay as they were.
 
 ## Other rules
 - A run ends at its first failure: a broken promise, a deadlock, or unlocking a lock that the thread doesn't hold. Finishing while holding a lock isn't a failure by itself.
+- A puzzle may make several promises, and breaking any of them is a failure. The bakery's bread has to end at 0, and may never be below it.
 - Each line is one atomic step, and every thread sees a write at once. A lock isn't reentrant, and any waiter may be the next to get a lock or a permit.
 - A repair may use only the locks and semaphores that its puzzle lists. It may serialize the threads completely, and still be correct.
 - `defend` has a budget of 1,000 states unless it's given one, of up to 200,000. It's unfinished only if it meets a new state after using the whole budget, or if the server calls it off.

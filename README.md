@@ -28,7 +28,7 @@ These hold for any program, and not just the eight puzzles.
 - A run starts with the puzzle's values and permits, with every lock free and every register 0.
 - A blocked thread is never stepped, and until a run fails, a game accepts the step of any other thread with a line left. A refused step changes nothing, and the obstacle that's found for a thread is the real one.
 - A step does exactly what its read, write, wait, signal, lock or unlock says, and changes nothing else. An unlock is bad exactly when its thread doesn't hold the lock, and that thread is the one recorded.
-- A state is called a failure exactly when it's a deadlock, breaks the promise, or follows a bad unlock.
+- A state is called a failure exactly when it's a deadlock, breaks a promise, or follows a bad unlock.
 - Undo takes back just the last step, and restart takes back all of them. Neither changes the repair or the student's progress.
 
 **The server's search**
@@ -39,7 +39,7 @@ These hold for any program, and not just the eight puzzles.
 
 **Repairs**
 - Repair unlocks when, and only when, the student runs the original program into a failure.
-- No repair changes the puzzle's own lines, their order, the threads' names, the starting values or the promise.
+- No repair changes the puzzle's own lines, their order, the threads' names, the starting values or the promises.
 - An accepted edit is the one that the game was given, in that thread alone. It restarts the run, and takes back "defended".
 - Once repair is unlocked, an edit is refused exactly when its line isn't there, it would remove one of the puzzle's own, or the thread would get too long. A refused edit changes nothing.
 - No command changes any puzzle but the current one.
@@ -52,7 +52,7 @@ These hold for any program, and not just the eight puzzles.
 ## What's only tested
 - Reading commands, looking up names and wording replies, including the numbers and the schedule in a verdict. Random dialogues on every puzzle are checked against a plain model that shares no logic with the server. For random repairs, the printed counterexample is also pasted back, and has to give the printed failure.
 - That the claims describe the game that was meant. The search is compared with the same plain model, on random programs of up to five threads, with every kind of promise.
-- That each puzzle can be broken, and can be repaired within the largest budget, that its names can't be confused, and that its values can't overflow.
+- That each puzzle can be broken, and can be repaired within the largest budget, that its names can't be confused, that its values can't overflow, and that no correct repair lets one go below zero.
 - That students don't affect one another, and that the server stays responsive while 40 of them run the largest search (test/classroom.py).
 
 ## The files in src/

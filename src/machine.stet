@@ -100,24 +100,34 @@ pub fn promised_sum(promise: Promise, state: State) -> Int {
   promise.terms.sum(variable => Int(state.values[variable]))
 }
 
+// The first of the program's promises that this state breaks.
+pub fn broken_promise(program: Program, state: State) -> read Promise? {
+  claim (result is none) == not breaks_a_promise(program, state)
+  claim if result is some(promise) {
+    program.promises.has(promise) and is_broken(promise, program, state)
+  }
+
+  program.promises.first_where(promise => {
+    sum = promised_sum(promise, state)
+    is_kept = match promise.relation {
+      :equals => sum == promise.bound
+      :at_most => sum <= promise.bound
+      :at_least => sum >= promise.bound
+    }
+
+    not is_kept and (promise.timing is :always or is_finished(program, state))
+  })
+}
+
 pub fn failure(program: Program, state: State) -> Failure? {
   claim (result is none) == is_healthy(program, state)
   claim if result is :deadlock { is_deadlocked(program, state) }
-  claim if result is :broken_promise { breaks_promise(program, state) }
+  claim if result is :broken_promise { breaks_a_promise(program, state) }
   claim if result is :bad_unlock { state.bad_unlock_by is not none }
 
   if state.bad_unlock_by is not none { return :bad_unlock }
-
-  promise = program.promise
-  sum = promised_sum(promise, state)
-  is_kept = match promise.relation {
-    :equals => sum == promise.bound
-    :at_most => sum <= promise.bound
-  }
-
-  has_ended = is_finished(program, state)
-  if not is_kept and (promise.timing is :always or has_ended) { return :broken_promise }
-  if has_ended or can_any_run(program, state) { none } else { :deadlock }
+  if broken_promise(program, state) is not none { return :broken_promise }
+  if is_finished(program, state) or can_any_run(program, state) { none } else { :deadlock }
 }
 
 // Returns the state after the thread's next line, or none if it can't run. A failure ends the run,
@@ -300,15 +310,19 @@ pub spec fn is_deadlocked(program: Program, state: State) -> Bool {
     and every thread in 0..max_threads { not is_runnable(program, state, thread) }
 }
 
-pub spec fn breaks_promise(program: Program, state: State) -> Bool {
-  promise = program.promise
+pub spec fn breaks_a_promise(program: Program, state: State) -> Bool {
+  any promise in program.promises { is_broken(promise, program, state) }
+}
+
+pub spec fn is_broken(promise: Promise, program: Program, state: State) -> Bool {
   if promise.timing is :at_end and not all_finished(program, state) { return false }
   sum = promise.terms.sum(variable => Int(state.values[variable]))
-  sum > promise.bound or (promise.relation is :equals and sum < promise.bound)
+  (sum > promise.bound and promise.relation is not :at_least)
+    or (sum < promise.bound and promise.relation is not :at_most)
 }
 
 pub spec fn is_healthy(program: Program, state: State) -> Bool {
   state.bad_unlock_by is none
-    and not breaks_promise(program, state)
+    and not breaks_a_promise(program, state)
     and not is_deadlocked(program, state)
 }

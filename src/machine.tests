@@ -7,7 +7,7 @@ fn pair(first: [Instruction], second: [Instruction]) -> Program {
     variables: [Variable { name: "x" }],
     locks: ["m"],
     semaphores: [Semaphore { name: "s" }],
-    promise: Promise { timing: :at_end, terms: [0], relation: :equals, bound: 2 },
+    promises: [Promise { timing: :at_end, terms: [0], relation: :equals, bound: 2 }],
   }
 }
 
@@ -31,7 +31,7 @@ test "an update is lost only if the threads interleave, and that's judged at the
 
 test "a promise that's always due ends the run as soon as it's broken" {
   var program = pair(increment, increment)
-  program.promise = Promise { timing: :always, terms: [0], relation: :at_most, bound: 0 }
+  program.promises[0] = Promise { timing: :always, terms: [0], relation: :at_most, bound: 0 }
   state = after(program, [0, 0])
   expect failure(program, state) == :broken_promise
   expect step(program, state, 1) is none

@@ -1,7 +1,7 @@
 // A slow, plain model of the threads' rules in NOTES.md. It calls nothing in machine or search, so
 // that one slip can't change both sides of a comparison.
 import ./machine { Failure }
-import ./program { Instruction, Program, Source, ThreadId }
+import ./program { Instruction, Program, Promise, Source, ThreadId }
 
 pub data World {
   lines_done: List<Int>,
@@ -60,15 +60,24 @@ fn successors(program: Program, world: World) -> List<World> {
   List.filled_by(program.threads.size, id => id).filter_map(id => stepped(program, world, id))
 }
 
-pub fn failure(program: Program, world: World) -> Failure? {
-  promise = program.promise
-  sum = promise.terms.sum(at => world.values[at])
-  is_kept = sum == promise.bound or (promise.relation is :at_most and sum < promise.bound)
-  is_over = world.lines_done == program.threads.map(thread => thread.lines.size)
+fn is_over(program: Program, world: World) -> Bool {
+  world.lines_done == program.threads.map(thread => thread.lines.size)
+}
 
+pub fn broken_promises(program: Program, world: World) -> List<Promise> {
+  program.promises.filter(promise => {
+    sum = promise.terms.sum(at => world.values[at])
+    is_kept = sum == promise.bound
+      or promise.relation == if sum < promise.bound { :at_most } else { :at_least }
+    not is_kept and (is_over(program, world) or promise.timing is :always)
+  })
+}
+
+pub fn failure(program: Program, world: World) -> Failure? {
   if world.culprit is not none { return :bad_unlock }
-  if not is_kept and (is_over or promise.timing is :always) { return :broken_promise }
-  if not is_over and successors(program, world).is_empty() { :deadlock } else { none }
+  if not broken_promises(program, world).is_empty() { return :broken_promise }
+  if is_over(program, world) { return none }
+  if successors(program, world).is_empty() { :deadlock } else { none }
 }
 
 // Where a schedule leads, or none if it steps a thread that can't run or goes on past a failure.

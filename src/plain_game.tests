@@ -159,6 +159,8 @@ fn PlainGame.expect_shown(self, world: World, reply: Str) {
   }
 
   if field(reply, "PROMISE BROKEN:") is some(text) {
-    expect text.contains(" is {@program.promise.terms.sum(id => world.values[id])}, and should be")
+    promise = plain.broken_promises(@program, world)[0]
+    expect text.contains(" is {promise.terms.sum(id => world.values[id])}, and should be")
+    expect text.ends_with(" {promise.bound}.")
   }
 }

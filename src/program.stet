@@ -41,7 +41,7 @@ pub data Variable { name: Text, initial: i16 = 0 }
 pub data Semaphore { name: Text, permits: u8 = 0 }
 
 pub type Timing = always | at_end
-pub type Relation = equals | at_most
+pub type Relation = equals | at_most | at_least
 
 // Compares the sum of some variables with a bound.
 pub data Promise { timing: Timing, terms: List<VariableId>, relation: Relation, bound: i16 }
@@ -52,7 +52,7 @@ pub data Program {
   variables: List<Variable>,
   locks: List<Text> = [],
   semaphores: List<Semaphore> = [],
-  promise: Promise,
+  promises: List<Promise>,
 }
   where threads.size <= max_threads
     and variables.size <= max_variables

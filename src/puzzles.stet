@@ -48,7 +48,7 @@ fn counter() -> Puzzle {
       threads: [thread("ann", code), thread("bob", code)],
       variables: [Variable { name: "count" }],
       locks: ["m"],
-      promise: Promise { timing: :at_end, terms: [count], relation: :equals, bound: 2 },
+      promises: [Promise { timing: :at_end, terms: [count], relation: :equals, bound: 2 }],
     },
   }
 }
@@ -76,7 +76,7 @@ fn mailbox() -> Puzzle {
       variables: [Variable { name: "box" }, Variable { name: "shown" }],
       locks: ["m"],
       semaphores: [Semaphore { name: "ready" }],
-      promise: Promise { timing: :at_end, terms: [shown], relation: :equals, bound: 42 },
+      promises: [Promise { timing: :at_end, terms: [shown], relation: :equals, bound: 42 }],
     },
   }
 }
@@ -117,7 +117,9 @@ fn transfer() -> Puzzle {
         Variable { name: "savings", initial: 50 },
       ],
       locks: ["cash_lock", "savings_lock", "gate"],
-      promise: Promise { timing: :at_end, terms: [cash, savings], relation: :equals, bound: 100 },
+      promises: [
+        Promise { timing: :at_end, terms: [cash, savings], relation: :equals, bound: 100 },
+      ],
     },
   }
 }
@@ -148,7 +150,9 @@ fn doorway() -> Puzzle {
       ],
       variables: [Variable { name: "ann_in" }, Variable { name: "bob_in" }],
       locks: ["m"],
-      promise: Promise { timing: :always, terms: [ann_in, bob_in], relation: :at_most, bound: 1 },
+      promises: [
+        Promise { timing: :always, terms: [ann_in, bob_in], relation: :at_most, bound: 1 },
+      ],
     },
   }
 }
@@ -191,12 +195,9 @@ fn seat() -> Puzzle {
         Variable { name: "bob_ticket" },
       ],
       locks: ["m", "desk"],
-      promise: Promise {
-        timing: :always,
-        terms: [ann_ticket, bob_ticket],
-        relation: :at_most,
-        bound: 1,
-      },
+      promises: [
+        Promise { timing: :always, terms: [ann_ticket, bob_ticket], relation: :at_most, bound: 1 },
+      ],
     },
   }
 }
@@ -232,7 +233,9 @@ fn meeting() -> Puzzle {
         Variable { name: "bob_got" },
       ],
       semaphores: [Semaphore { name: "ann_here" }, Semaphore { name: "bob_here" }],
-      promise: Promise { timing: :at_end, terms: [ann_got, bob_got], relation: :equals, bound: 2 },
+      promises: [
+        Promise { timing: :at_end, terms: [ann_got, bob_got], relation: :equals, bound: 2 },
+      ],
     },
   }
 }
@@ -271,7 +274,10 @@ fn bakery() -> Puzzle {
       variables: [Variable { name: "bread", initial: 1 }],
       locks: ["shelf", "door"],
       semaphores: [Semaphore { name: "baked", permits: 1 }, Semaphore { name: "bell" }],
-      promise: Promise { timing: :at_end, terms: [bread], relation: :equals, bound: 0 },
+      promises: [
+        Promise { timing: :always, terms: [bread], relation: :at_least, bound: 0 },
+        Promise { timing: :at_end, terms: [bread], relation: :equals, bound: 0 },
+      ],
     },
   }
 }
@@ -309,7 +315,7 @@ fn dinner() -> Puzzle {
       variables: [Variable { name: "meals" }],
       locks: ["fork1", "fork2", "fork3", "fork4", "fork5", "bill"],
       semaphores: [Semaphore { name: "chairs", permits: 4 }],
-      promise: Promise { timing: :at_end, terms: [meals], relation: :equals, bound: 5 },
+      promises: [Promise { timing: :at_end, terms: [meals], relation: :equals, bound: 5 }],
     },
   }
 }

@@ -11,7 +11,7 @@ pub type EditRefusal = no_such_line | not_added | thread_full
 
 // The two programs differ only in their added lines.
 pub spec fn is_repair_of(draft: Program, original: Program) -> Bool {
-  draft.promise == original.promise
+  draft.promises == original.promises
     and draft.variables == original.variables
     and draft.locks == original.locks
     and draft.semaphores == original.semaphores

@@ -7,7 +7,7 @@ fn counting(threads: [List<Instruction>], bound: i16) -> Program {
     variables: [Variable { name: "x" }, Variable { name: "y" }],
     locks: ["m", "n"],
     semaphores: [Semaphore { name: "s" }],
-    promise: Promise { timing: :at_end, terms: [0], relation: :equals, bound },
+    promises: [Promise { timing: :at_end, terms: [0], relation: :equals, bound }],
   }
 }
 
@@ -75,7 +75,7 @@ test "agrees with trying every schedule" (
   budget: SmallBudget,
 ) {
   var program = counting(threads.map(pieces => pieces.map(piece => instruction_of(piece))), 1)
-  if not is_strict { program.promise.relation = :at_most }
+  if not is_strict { program.promises[0].relation = :at_most }
   var census = Census {}
   census.visit(program, start(program), 0)
 
@@ -100,6 +100,7 @@ data Setting {
   relation: Relation,
   bound: Small,
   counts_y: Bool,
+  second_promise: (Timing, Relation, Small)?,  // about y
   x: Small,
   permits: Small,
 }
@@ -107,9 +108,13 @@ data Setting {
 fn program_with(threads: [Pieces], setting: Setting) -> Program {
   var program =
     counting(threads.map(pieces => pieces.map(piece => instruction_of(piece))), setting.bound)
-  program.promise.timing = setting.timing
-  program.promise.relation = setting.relation
-  if setting.counts_y { program.promise.terms.push(1) }
+  program.promises[0].timing = setting.timing
+  program.promises[0].relation = setting.relation
+  if setting.counts_y { program.promises[0].terms.push(1) }
+  if setting.second_promise is some((timing, relation, bound)) {
+    program.promises.push(Promise { timing, terms: [1], relation, bound })
+  }
+
   program.variables[0].initial = setting.x
   program.semaphores[0].permits = u8(setting.permits)
   program
@@ -151,6 +156,6 @@ test "a promise that's always due is broken by a value that doesn't last" {
   blip: List<Instruction> = [:write(0, :constant(1)), :write(0, :constant(0))]
   var program = counting([[], [], [], [], blip], 0)
   expect search(program, max_budget) == :correct(3)
-  program.promise.timing = :always
+  program.promises[0].timing = :always
   expect search(program, max_budget) == :broken([4], :broken_promise)
 }

@@ -152,7 +152,7 @@ fn Session.show(self) -> Text {
   """
     Puzzle {@current + 1} of {puzzles.all.size}: {puzzle.title}
     {puzzle.story}
-    {view.promise(puzzle.program)}
+    {view.promises(puzzle.program)}
 
     {@board()}
     """

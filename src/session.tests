@@ -229,6 +229,19 @@ test "the bakery isn't repaired by a signal for a loaf that nobody has baked" {
   expect session.say("defend").contains("PROMISE BROKEN: bread is -1")
 }
 
+test "the bakery's customers may wait outside the lock, but have to take it to buy" {
+  var session = new()
+  _ = session.say("play bakery\nb b b b b c")
+  _ = session.say("add b 2 unlock shelf\nadd c 2 unlock shelf")
+  expect session.say("add b 6 lock shelf\nadd c 6 lock shelf\ndefend")
+    .contains("PROMISE BROKEN: bread is -1, and should be at least 0.")
+  expect session.say("a a a a a\nb b b b c c c c\nb b b c c c")
+    .ends_with("PROMISE BROKEN: bread is 1, and should be 0.")
+
+  _ = session.say("remove b 6\nremove c 6")
+  expect session.say("add b 4 lock shelf\nadd c 4 lock shelf\ndefend").starts_with("CORRECT")
+}
+
 test "the hint follows the stage" {
   var session = new()
   expect session.say("hint") == puzzles.all[0].attack_hint

@@ -1,30 +1,35 @@
 // Puts programs and their states into words, for a terminal that's 80 columns wide.
 import unicode
 import ./machine { Failure, Obstacle, State }
-import ./program { Instruction, Program, Source, Sync, ThreadId, max_threads }
+import ./program { Instruction, Program, Promise, Source, Sync, ThreadId, max_threads }
 import ./run { Run }
 import ./search { Verdict, max_budget }
 
 const threads_per_row = 3
 
-pub fn promise(program: Program) -> Text {
-  when = match program.promise.timing {
+pub fn promises(program: Program) -> Text {
+  program.promises.map(promise => promise_line(program, promise)).join("\n")
+}
+
+fn promise_line(program: Program, promise: Promise) -> Text {
+  when = match promise.timing {
     :always => "at every moment"
     :at_end => "once every thread has finished"
   }
 
-  "Promise: {when}, {promised_terms(program)} is {promised_value(program)}."
+  "Promise: {when}, {promised_terms(program, promise)} is {promised_value(promise)}."
 }
 
-fn promised_value(program: Program) -> Text {
-  match program.promise.relation {
-    :equals => "{program.promise.bound}"
-    :at_most => "at most {program.promise.bound}"
+fn promised_value(promise: Promise) -> Text {
+  match promise.relation {
+    :equals => "{promise.bound}"
+    :at_most => "at most {promise.bound}"
+    :at_least => "at least {promise.bound}"
   }
 }
 
-fn promised_terms(program: Program) -> Text {
-  program.promise.terms.map(variable => program.variables[variable].name).join(" + ")
+fn promised_terms(program: Program, promise: Promise) -> Text {
+  promise.terms.map(variable => program.variables[variable].name).join(" + ")
 }
 
 // The threads side by side, then what they share, and then who can run.
@@ -175,8 +180,9 @@ fn effect(program: Program, code: Instruction, id: ThreadId, after: State) -> Te
 pub fn failure(program: Program, state: State, kind: Failure) -> Text {
   match kind {
     :broken_promise => {
-      sum = machine.promised_sum(program.promise, state)
-      "PROMISE BROKEN: {promised_terms(program)} is {sum}, and should be {promised_value(program)}."
+      promise = machine.broken_promise(program, state) else panic("this state breaks a promise")
+      (terms, sum) = (promised_terms(program, promise), machine.promised_sum(promise, state))
+      "PROMISE BROKEN: {terms} is {sum}, and should be {promised_value(promise)}."
     }
     :deadlock => "DEADLOCK: every thread that hasn't finished is blocked."
     :bad_unlock => {

@@ -5,10 +5,15 @@ fn program_of(name: Str) -> Program {
   puzzles.all[puzzles.find(name) else panic("no such puzzle")].program
 }
 
-expect promise(program_of("transfer"))
+expect promises(program_of("transfer"))
   == "Promise: once every thread has finished, cash + savings is 100."
 
-expect promise(program_of("doorway")) == "Promise: at every moment, ann_in + bob_in is at most 1."
+expect promises(program_of("doorway")) == "Promise: at every moment, ann_in + bob_in is at most 1."
+
+expect promises(program_of("bakery")) == """
+  Promise: at every moment, bread is at least 0.
+  Promise: once every thread has finished, bread is 0.
+  """
 
 // The proofs are about what runs, so a student can rely on them only if the board says the same.
 test "each kind of line is shown as what it does" {
@@ -74,7 +79,7 @@ test "every puzzle fits an 80-column terminal" {
   puzzle = puzzles.all[each(0..puzzles.all.size)]
   program = puzzle.program
   prose = [puzzle.story, puzzle.attack_hint, puzzle.repair_hint, puzzle.lesson].join("\n")
-  for text in [prose, promise(program), board(program, machine.start(program))] {
+  for text in [prose, promises(program), board(program, machine.start(program))] {
     for line in text.lines() { expect line.size < 80 }
   }
 }
