@@ -55,6 +55,19 @@ def check_longest_counterexample():
     assert failure in student.say(steps)
 
 
+def check_pasted_lines():
+    """A student pastes several lines at once, and no reply waits for the searches after it."""
+    student = student_with_longest_program()
+    searches = 30
+    student.socket.sendall(b"list\n" + b"defend 200000\n" * searches + b"quit\n")
+    replies = student.socket.recv(65536)
+    assert b"The lost update" in replies, replies
+    assert replies.count(b"UNFINISHED") < searches, "the first reply waited for the last search"
+    while chunk := student.socket.recv(65536):
+        replies += chunk
+    assert replies.count(b"UNFINISHED") == searches
+
+
 def check_class():
     students = [student_with_longest_program() for _ in range(CLASS_SIZE)]
     bystander = Student()
@@ -79,6 +92,7 @@ server = subprocess.Popen(
 try:
     assert server.stdout.readline().startswith(b"listening on")
     check_longest_counterexample()
+    check_pasted_lines()
     check_class()
     server.terminate()
     assert server.wait(10) == 0
