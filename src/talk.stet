@@ -34,6 +34,9 @@ pub fn handle_connection(edit connection: listener.Connection) {
       continue
     }
 
+    // Replies to pasted lines are held back to be sent together, but mustn't wait for a search.
+    if request is :defend(_) { connection.flush() }
+
     reply = student.respond(request)
     if request is :quit { return connection.send("{reply}\n") }
   }
