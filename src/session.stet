@@ -68,6 +68,12 @@ pub fn Session.respond(edit self, request: Command) -> Text {
   // Nothing that's done on one puzzle touches another.
   claim @games.size == (old @games).size
     and every at, game in @games { at == old @current or game == (old @games)[at] }
+  claim request is :play(_) or @current == old @current
+
+  // Only an edit changes the student's version, or takes back any of their progress.
+  claim if request is not :add(_, _, _, _) | :wrap(_, _, _, _) | :remove(_, _) | :clear {
+    every at, game in @games { keeps_work(game, (old @games)[at]) }
+  }
 
   // The word that a student reads after a search is true of their version.
   claim if request is :defend(_) and (old self).game().stage is not :breaking {
@@ -89,6 +95,11 @@ pub fn Session.respond(edit self, request: Command) -> Text {
       EditRefusal(:thread_full) => "A thread can't have more than {max_lines} lines."
     }
   }
+}
+
+spec fn keeps_work(after: Game, before: Game) -> Bool {
+  after.run.program == before.run.program
+    and (before.stage is :breaking or after.stage is :defended or after.stage == before.stage)
 }
 
 fn Session.carry_out(edit self, request: Command) -> Text {
