@@ -42,18 +42,19 @@ These hold for any program, and not just the eight puzzles.
 - No repair changes the puzzle's own lines, their order, the threads' names, the starting values or the promises.
 - An accepted edit is the one that the game was given, in that thread alone. It restarts the run, and takes back "defended".
 - Once repair is unlocked, an edit is refused exactly when its line isn't there, it would remove one of the puzzle's own, or the thread would get too long. A refused edit changes nothing.
-- No command changes any puzzle but the current one.
+- No command changes any puzzle but the current one, and only `play` switches puzzles. Only `add`, `wrap`, `remove` and `clear` can change a repair or take back progress.
 
 ### Where the proofs stop
-- They begin once a typed line has been turned into threads, numbers and edits. They end before the reply is worded, apart from the first word of a verdict.
+- They begin once a typed line has been turned into a step, an undo, an edit or a search. They end before the reply is worded, apart from the first word of a verdict.
 - They cover calls that return, and assume that a step does. They don't rule out a panic, which would end that student's connection. Indexes and arithmetic are checked at run time, so a value that went past 16 bits would panic, and not wrap.
-- They don't say when a search is called off.
+- They don't say when a search is called off. The server does that if it's shutting down and can't wait.
+- They take a puzzle's promises as given, and don't say that those fit its story.
 
 ## What's only tested
-- Reading commands, looking up names and wording replies, including the numbers and the schedule in a verdict. Random dialogues on every puzzle are checked against a plain model that shares no logic with the server. For random repairs, the printed counterexample is also pasted back, and has to give the printed failure.
+- Reading commands, looking up names, choosing the right action for each command, and wording replies, including the numbers and the schedule in a verdict. Random dialogues on every puzzle are checked against a plain model that shares no logic with the server. For random repairs, the printed counterexample is also pasted back, and has to give the printed failure.
 - That the claims describe the game that was meant. The search is compared with the same plain model, on random programs of up to five threads, with every kind of promise.
 - That each puzzle can be broken, and can be repaired within the largest budget, that its names can't be confused, that its values can't overflow, and that no correct repair lets one go below zero.
-- That students don't affect one another, and that the server stays responsive while 40 of them run the largest search (test/classroom.py).
+- That students can't change one another's games, that the server stays responsive while 40 of them run the largest search, and that no reply waits for a search that was pasted after it (test/classroom.py). Searches do wait in line for one another.
 
 ## The files in src/
 | File | What it has |
