@@ -141,6 +141,24 @@ test "the server's report and the student's replay both name the thread that unl
   expect session.say("step bob").ends_with(blame)
 }
 
+test "a forgotten unlock breaks a repair, until the student adds it" {
+  var session = new()
+  _ = session.say("play mailbox\nstep bob bob ann\nwrap ann 1 1 m\nadd ann 4 signal ready")
+  report = session.say("add bob 1 wait ready\nadd bob 2 lock m\ndefend")
+  blame = "LOCK LEFT HELD: bob finished holding m."
+  steps = "step ann ann ann ann bob bob bob bob"
+  expect report.starts_with("BROKEN: ")
+  expect report.lines().has(blame)
+  expect report.ends_with("See for yourself: {steps}")
+  expect not report.contains(puzzles.all[1].lesson)
+  expect not session.say("list").contains("defended")
+  expect session.say(steps).ends_with(blame)
+
+  // Permits belong to nobody, so bob needn't give back the one that he waited for.
+  expect session.say("add bob 5 unlock m\ndefend")
+    .starts_with("CORRECT: I checked all 10 reachable states")
+}
+
 test "a repair that's stuck from the start is broken by no steps" {
   var session = new()
   reply = session.say("play mailbox\nb b a\nadd a 1 wait ready\nadd b 1 wait ready\ndefend")
