@@ -6,6 +6,7 @@ import ./repair { Edit, EditRefusal, is_edit_of, is_repair_of, refusal_of }
 import ./run { Run, StepRefusal }
 import ./search {
   Budget, Verdict, has_more_states_than, has_state_count, is_safe_below, is_unbreakable,
+  never_abandons_a_lock,
 }
 
 pub type Stage = breaking | repairing | defended
@@ -17,6 +18,7 @@ pub type Game { pub readonly original: Program, pub readonly run: Run, pub reado
   claim is_repair_of(@run.program, @original)
   claim if @stage is :breaking { @run.program == @original }
   claim if @stage is :defended { is_unbreakable(@run.program) }
+  claim if @stage is :defended { never_abandons_a_lock(@run.program) }
 
   // The only way out of the first stage is to run the original program into a failure.
   claim every method {

@@ -2,8 +2,8 @@
 // Schedules that lead to the same state have the same futures, so only the first is kept.
 part search_proof
 
-import ./machine { Failure, State, failure, is_healthy, replayed, start, step }
-import ./program { Program, ThreadId, max_threads }
+import ./machine { Failure, State, failure, has_line_left, is_healthy, replayed, start, step }
+import ./program { Program, ThreadId, max_locks, max_threads }
 
 pub const max_budget = 200_000
 
@@ -22,6 +22,19 @@ data Origin { parent: Size, thread: ThreadId }
 pub spec fn is_unbreakable(program: Program) -> Bool {
   every schedule: List<ThreadId> {
     if replayed(program, schedule) is some(state) { is_healthy(program, state) }
+  }
+}
+
+// On every legal schedule, whoever holds a lock still has a line to run. This doesn't go by what
+// counts as a failure, so a slip there can't weaken it.
+pub spec fn never_abandons_a_lock(program: Program) -> Bool {
+  every schedule: List<ThreadId> {
+    if replayed(program, schedule) is some(state) {
+      every thread in 0..max_threads {
+        has_line_left(program, state, thread)
+          or every lock in 0..max_locks { state.holders[lock] != u8(thread) }
+      }
+    }
   }
 }
 
@@ -70,6 +83,7 @@ pub fn search(program: Program, budget: Budget) -> Verdict {
 
   claim if result is :broken(schedule, _) { is_safe_below(program, schedule.size) }
   claim if result is :correct(_) { is_unbreakable(program) }
+  claim if result is :correct(_) { never_abandons_a_lock(program) }
   claim if result is :correct(states) { states <= budget and has_state_count(program, states) }
 
   // It gives up only when the budget is really too small.
