@@ -15,7 +15,7 @@ pub data State {
   bad_unlock_by: u8? = none,  // the thread that unlocked a lock which it didn't hold
 }
 
-pub type Failure = broken_promise | deadlock | bad_unlock
+pub type Failure = broken_promise | deadlock | bad_unlock | lock_left_held
 
 // Why a thread can't take a step.
 pub type Obstacle =
@@ -119,14 +119,45 @@ pub fn broken_promise(program: Program, state: State) -> read Promise? {
   })
 }
 
+// A thread that has finished, and still holds a lock.
+pub fn finished_holder(program: Program, state: State) -> ThreadId? {
+  claim (result is none) == not leaves_a_lock_held(program, state)
+  claim if result is some(thread) { has_finished_holding(program, state, thread) }
+
+  for holder in state.holders {
+    if holder is some(thread) and next_instruction(program, state, thread) is none { return thread }
+  }
+
+  none
+}
+
+// The locks that a thread holds, in the program's order.
+pub fn locks_held(state: State, thread: ThreadId) -> List<LockId> {
+  claim every lock in 0..max_locks { result.has(lock) == (state.holders[lock] == u8(thread)) }
+  claim every at in 1..result.size { result[at - 1] < result[at] }
+
+  var locks = List<LockId>()
+  for lock, holder in state.holders {
+    if holder == u8(thread) { locks.push(lock) }
+  }
+
+  locks
+}
+
+// If a state fails in several ways, this names the first of them: a bad unlock, a broken promise, a
+// lock left held, a deadlock.
 pub fn failure(program: Program, state: State) -> Failure? {
   claim (result is none) == is_healthy(program, state)
   claim if result is :deadlock { is_deadlocked(program, state) }
   claim if result is :broken_promise { breaks_a_promise(program, state) }
-  claim if result is :bad_unlock { state.bad_unlock_by is not none }
+  claim if result is :lock_left_held { leaves_a_lock_held(program, state) }
+  claim (result is :bad_unlock) == (state.bad_unlock_by is not none)
+  claim if result is :lock_left_held | :deadlock { not breaks_a_promise(program, state) }
+  claim if result is :deadlock { not leaves_a_lock_held(program, state) }
 
   if state.bad_unlock_by is not none { return :bad_unlock }
   if broken_promise(program, state) is not none { return :broken_promise }
+  if finished_holder(program, state) is not none { return :lock_left_held }
   if is_finished(program, state) or can_any_run(program, state) { none } else { :deadlock }
 }
 
@@ -310,6 +341,15 @@ pub spec fn is_deadlocked(program: Program, state: State) -> Bool {
     and every thread in 0..max_threads { not is_runnable(program, state, thread) }
 }
 
+pub spec fn has_finished_holding(program: Program, state: State, thread: ThreadId) -> Bool {
+  not has_line_left(program, state, thread)
+    and any lock in 0..max_locks { state.holders[lock] == u8(thread) }
+}
+
+pub spec fn leaves_a_lock_held(program: Program, state: State) -> Bool {
+  any thread in 0..max_threads { has_finished_holding(program, state, thread) }
+}
+
 pub spec fn breaks_a_promise(program: Program, state: State) -> Bool {
   any promise in program.promises { is_broken(promise, program, state) }
 }
@@ -324,5 +364,6 @@ pub spec fn is_broken(promise: Promise, program: Program, state: State) -> Bool 
 pub spec fn is_healthy(program: Program, state: State) -> Bool {
   state.bad_unlock_by is none
     and not breaks_a_promise(program, state)
+    and not leaves_a_lock_held(program, state)
     and not is_deadlocked(program, state)
 }

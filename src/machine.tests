@@ -51,16 +51,27 @@ test "a thread that locks twice blocks itself, which is a deadlock once the rest
 }
 
 test "only its holder may unlock a lock" {
-  program = pair([:sync(:lock(0))], [:sync(:unlock(0))])
+  program = pair([:sync(:lock(0)), :sync(:unlock(0))], [:sync(:unlock(0))])
   expect failure(program, after(program, [1])) == :bad_unlock
   expect failure(program, after(program, [0, 1])) == :bad_unlock
 }
 
 test "a bad unlock is blamed on the thread that did it, and leaves the lock with its holder" {
-  program = pair([:sync(:lock(0))], [:sync(:unlock(0))])
+  program = pair([:sync(:lock(0)), :sync(:unlock(0))], [:sync(:unlock(0))])
   expect after(program, [1]).bad_unlock_by == 1
   expect after(program, [0, 1]).bad_unlock_by == 1
   expect after(program, [0, 1]).holders[0] == 0
+}
+
+test "finishing with a lock is a failure, even if nobody is left to want it" {
+  program = pair([:sync(:lock(0)), :write(0, :constant(2))], [:read(0)])
+  expect failure(program, after(program, [1, 0])) is none
+  expect failure(program, after(program, [1, 0, 0])) == :lock_left_held
+}
+
+test "a thread may finish while another holds a lock" {
+  program = pair([:sync(:lock(0)), :sync(:unlock(0))], [:read(0)])
+  expect failure(program, after(program, [0, 1])) is none
 }
 
 test "a register keeps what was read through the writes that follow" {

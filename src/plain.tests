@@ -73,9 +73,24 @@ pub fn broken_promises(program: Program, world: World) -> List<Promise> {
   })
 }
 
+// The names of the locks that a thread has finished with, and not unlocked.
+pub fn locks_left(program: Program, world: World, id: Int) -> List<Text> {
+  var names = List<Text>()
+  if world.lines_done[id] < program.threads[id].lines.size { return names }
+  for at, name in program.locks {
+    if world.holders[at] == id { names.push(name) }
+  }
+
+  names
+}
+
 pub fn failure(program: Program, world: World) -> Failure? {
   if world.culprit is not none { return :bad_unlock }
   if not broken_promises(program, world).is_empty() { return :broken_promise }
+  for id in 0..program.threads.size {
+    if not locks_left(program, world, id).is_empty() { return :lock_left_held }
+  }
+
   if is_over(program, world) { return none }
   if successors(program, world).is_empty() { :deadlock } else { none }
 }

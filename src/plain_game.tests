@@ -158,6 +158,14 @@ fn PlainGame.expect_shown(self, world: World, reply: Str) {
     expect reply.contains("UNLOCK: {@program.threads[id].name} ")
   }
 
+  expect reply.contains("LOCK LEFT HELD: ") == (failure is some(:lock_left_held))
+  for id, thread in @program.threads {
+    locks = plain.locks_left(@program, world, id)
+    if failure is some(:lock_left_held) and not locks.is_empty() {
+      expect field(reply, "LOCK LEFT HELD:") == "{thread.name} finished holding {locks.join(", ")}."
+    }
+  }
+
   if field(reply, "PROMISE BROKEN:") is some(text) {
     promise = plain.broken_promises(@program, world)[0]
     expect text.contains(" is {promise.terms.sum(id => world.values[id])}, and should be")

@@ -52,7 +52,19 @@ fn Census.visit(edit self, program: Program, state: State, depth: Int) {
 }
 
 // With so few names and values, random threads often meet.
-type Piece = read_x | add_x | take_x | set_y | await_y | lock_m | unlock_m | lock_n | wait | signal
+type Piece =
+  | read_x
+  | add_x
+  | take_x
+  | set_y
+  | await_y
+  | lock_m
+  | unlock_m
+  | lock_n
+  | unlock_n
+  | wait
+  | signal
+
 type Pieces = List<Piece> where it.size <= 3
 type SmallBudget = Int where 1 <= it <= 100
 
@@ -65,6 +77,7 @@ table instruction_of(piece: Piece) -> Instruction {
   :lock_m   => :sync(:lock(0))
   :unlock_m => :sync(:unlock(0))
   :lock_n   => :sync(:lock(1))
+  :unlock_n => :sync(:unlock(1))
   :wait     => :sync(:wait(0))
   :signal   => :sync(:signal(0))
 }

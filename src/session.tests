@@ -159,6 +159,65 @@ test "a forgotten unlock breaks a repair, until the student adds it" {
     .starts_with("CORRECT: I checked all 10 reachable states")
 }
 
+test "a lock left held is named ahead of the deadlock that it causes" {
+  var session = new()
+  reply = session.say("a b a b\nadd ann 1 lock m\nadd bob 1 lock m\nstep ann ann ann")
+  expect reply.ends_with("LOCK LEFT HELD: ann finished holding m.")
+  expect not reply.contains("DEADLOCK")
+}
+
+test "a broken promise is named ahead of a lock left held, but the search shows the nearer one" {
+  var session = new()
+  reply = session.say("a b a b\nadd ann 1 lock m\nstep ann ann bob bob ann")
+  expect reply.ends_with("PROMISE BROKEN: count is 1, and should be 2.")
+  expect not reply.contains("LOCK LEFT HELD")
+  expect session.say("defend") == """
+    BROKEN: this schedule breaks your version, and no shorter one does.
+
+      1.  ann:1  lock m
+      2.  ann:2  r = read count       -> r is 0
+      3.  ann:3  write count = r + 1  -> count is 1
+
+    LOCK LEFT HELD: ann finished holding m.
+    Variables:  count = 1
+    Locks:      m (ann)
+
+    See for yourself: step ann ann ann
+    """
+}
+
+test "a last line that locks ends the run, and undo takes that back" {
+  var session = new()
+  expect session.say("a b a b\nadd ann 3 lock m\nstep ann ann ann")
+    .ends_with("Locks:      m (ann)\n\nLOCK LEFT HELD: ann finished holding m.")
+  expect session.say("step bob") == "Refused: this run has already failed. Use undo or restart."
+  expect session.say("undo").ends_with("Locks:      m (free)\nCan run:    ann, bob")
+}
+
+test "every lock left held is named in the board's order, and a nearer deadlock is still found" {
+  var session = new()
+  _ = session.say("play transfer\na a a b b b\nadd ann 9 lock gate\nadd ann 10 lock cash_lock")
+  expect session.say("step" + " ann".repeat(10))
+    .ends_with("LOCK LEFT HELD: ann finished holding cash_lock, gate.")
+
+  report = session.say("defend")
+  expect report.starts_with("BROKEN: ") and report.contains("\nDEADLOCK: ")
+  expect report.ends_with("See for yourself: step ann ann ann bob bob bob")
+}
+
+test "a lock that another thread holds isn't among those left held" {
+  var session = new()
+  expect session.say("play transfer\na a a b b b\nadd ann 9 lock gate\na a a a a a a a b a")
+    .ends_with("LOCK LEFT HELD: ann finished holding gate.")
+}
+
+test "a bad unlock is named ahead of a lock left held" {
+  var session = new()
+  _ = session.say("play transfer\na a a b b b\nadd ann 1 lock gate\nadd ann 10 unlock savings_lock")
+  reply = session.say("step" + " ann".repeat(10))
+  expect reply.ends_with("gate (ann)\n\nBAD UNLOCK: ann unlocked a lock without holding it.")
+}
+
 test "a repair that's stuck from the start is broken by no steps" {
   var session = new()
   reply = session.say("play mailbox\nb b a\nadd a 1 wait ready\nadd b 1 wait ready\ndefend")
@@ -316,7 +375,9 @@ fn typed(program: Program, move: Move) -> Text {
 
 fn failure_line(reply: Str) -> Text? {
   line = try reply.lines().first_where(line => {
-    ["PROMISE BROKEN:", "DEADLOCK:", "BAD UNLOCK:"].any(label => line.starts_with(label))
+    ["PROMISE BROKEN:", "DEADLOCK:", "BAD UNLOCK:", "LOCK LEFT HELD:"].any(
+      label => line.starts_with(label)
+    )
   })
 
   copy line

@@ -189,6 +189,11 @@ pub fn failure(program: Program, state: State, kind: Failure) -> Text {
       id = state.bad_unlock_by else panic("a bad unlock has a culprit")
       "BAD UNLOCK: {program.threads[id].name} unlocked a lock without holding it."
     }
+    :lock_left_held => {
+      id = machine.finished_holder(program, state) else panic("a thread finished with a lock")
+      locks = machine.locks_held(state, id).map(lock => program.locks[lock])
+      "LOCK LEFT HELD: {program.threads[id].name} finished holding {locks.join(", ")}."
+    }
   }
 }
 
