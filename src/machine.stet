@@ -187,6 +187,13 @@ pub fn step(program: Program, state: State, thread: ThreadId) -> State? {
     }
   }
 
+  // Only a thread's last line can leave a lock held, and then no other thread is to blame.
+  claim if result is some(after) {
+    every id in 0..max_threads {
+      if has_finished_holding(program, after, id) { id == thread }
+    }
+  }
+
   // Getting past a lock takes it, and getting past a wait uses up a permit.
   claim if result is some(after) {
     match program.threads[thread].lines[state.lines_done[thread]] {

@@ -2,7 +2,9 @@
 // Schedules that lead to the same state have the same futures, so only the first is kept.
 part search_proof
 
-import ./machine { Failure, State, failure, has_line_left, is_healthy, replayed, start, step }
+import ./machine {
+  Failure, State, failure, finished_holder, has_line_left, is_healthy, replayed, start, step,
+}
 import ./program { Program, ThreadId, max_locks, max_threads }
 
 pub const max_budget = 200_000
@@ -79,6 +81,13 @@ spec fn includes_all_reachable(program: Program, states: [State]) -> Bool {
 pub fn search(program: Program, budget: Budget) -> Verdict {
   claim if result is :broken(schedule, claimed) {
     replayed(program, schedule) is some(state) and failure(program, state) == claimed
+  }
+
+  // The thread that's blamed for a lock left held is the one that takes the schedule's last step.
+  claim if result is :broken(schedule, :lock_left_held) {
+    replayed(program, schedule) is some(state)
+      and schedule.last() is some(last)
+      and finished_holder(program, state) == last
   }
 
   claim if result is :broken(schedule, _) { is_safe_below(program, schedule.size) }
