@@ -1,12 +1,7 @@
 # Notes
 
 ## Open questions about the spec
-- **What does "a bounded number of schedules" count?** Schedules that lead to the same state have the same futures, so the search keeps one schedule for each distinct state, and its bound counts those.
-- **May a repair move or delete the puzzle's own lines?** The spec only speaks of inserting, so no. A lock-order deadlock is mended by adding synchronization, and not by reordering.
-- **Should progress outlive a connection?** The spec names no accounts or storage, so it doesn't.
-- **Should a repair be correct if a thread finishes while holding a lock?** It is, unless that leaves another thread stuck. The mailbox's usual repair is still correct after `add ann 1 lock m`. The alternative is a fourth kind of failure.
-- **Should a repair be correct if it runs the threads one at a time?** It is, since the spec asks only that nothing breaks. One lock around every philosopher's whole meal wins the dinner. The alternative is for a puzzle to ask that some threads can still overlap.
-- **Should one student's search wait for the others'?** They share one queue, with no quota, and anyone who can connect can add to it. Behind 300 of the largest searches, a tiny one took 5 s on four cores. A limit for each address would also hit a class that shares one.
+None.
 
 ## Rules that must always hold
 1. A blocked thread is never stepped, by me or by the server.
@@ -15,13 +10,19 @@
 4. A search that was cut short is called unfinished, and never correct.
 5. I can repair a puzzle only after I've broken it.
 6. A repair only adds synchronization. The puzzle's own lines and its promises stay as they were.
+7. My repair is called correct only if no schedule lets a thread finish while it holds a lock.
+8. When the server says that a lock was left held, I can step its schedule myself, and see that very thread finish holding those very locks.
 
 ## Other rules
-- A run ends at its first failure: a broken promise, a deadlock, or unlocking a lock that the thread doesn't hold.
+- A run ends at its first failure: unlocking a lock that the thread doesn't hold, a broken promise, a lock left held, or a deadlock. If one step causes several, only the first in that order is named.
+- A lock is left held on the step in which a thread runs its last line, if it then holds any lock, whether or not another thread wants it. All of its locks are named, in the board's order, and the board still shows them held. A thread that's blocked hasn't finished.
+- Permits belong to nobody. A thread may wait and never signal, and a semaphore may end at any count.
 - A puzzle may make several promises, and breaking any of them is a failure. The bakery's bread has to end at 0, and may never be below it.
 - Each line is one atomic step, and every thread sees a write at once. A lock isn't reentrant, and any waiter may be the next to get a lock or a permit.
-- A repair may use only the locks and semaphores that its puzzle lists.
-- `defend` has a budget of 1,000 states unless it's given one, of up to 200,000. It's unfinished only if it meets a new state after using the whole budget, or if the server calls it off.
+- A repair may use only the locks and semaphores that its puzzle lists. It never moves or deletes the puzzle's own lines, so a lock-order deadlock is mended by adding synchronization.
+- A repair that runs the threads one at a time is correct, if nothing breaks it.
+- `defend`'s budget counts distinct states, since schedules that lead to the same state have the same futures. It's 1,000 unless one is given, of up to 200,000. A search is unfinished only if it meets a new state after using the whole budget, or if the server calls it off.
+- All students' searches share one queue, with no quota.
 - An unfinished search doesn't take back an earlier "correct" for the same version. Any accepted edit does.
 - An accepted edit and `defend` both restart the student's run. Undoing the winning step doesn't lock repair again.
 - A line of steps runs as far as the first that's refused. If it names an unknown thread, none of it runs.

@@ -1,6 +1,6 @@
 # Play the Unkind Scheduler
 
-A TCP dialogue that teaches race conditions by having students cause them. You're shown a few short threads and a promise, and you choose which thread runs next until the promise breaks or the threads deadlock. That unlocks repair mode, where you insert locks and semaphores. Then the server takes over as the scheduler, and tries to break your version. There are eight puzzles, from a lost update to the dining philosophers.
+A TCP dialogue that teaches race conditions by having students cause them. You're shown a few short threads and a promise, and you choose which thread runs next until the promise breaks or the threads deadlock. That unlocks repair mode, where you insert locks and semaphores. Then the server takes over as the scheduler, and tries to break your version. That version also fails if a thread unlocks a lock that it doesn't hold, or finishes while it holds one. There are eight puzzles, from a lost update to the dining philosophers.
 
 ## Running it
 
@@ -21,6 +21,8 @@ Connect with any line-based client, such as `nc 127.0.0.1 9000`. `help` lists th
 
 Commands are lines of text. Every reply ends with a prompt, such as `counter/break> ` or `counter/repair> `, apart from the goodbye.
 
+**For teachers:** all searches share one queue, with no quota, so anyone who can connect can slow the class's searches. Listen on an address that only your class can reach.
+
 ## What's proved
 These hold for any program, and not just the eight puzzles.
 
@@ -28,12 +30,14 @@ These hold for any program, and not just the eight puzzles.
 - A run starts with the puzzle's values and permits, with every lock free and every register 0.
 - A blocked thread is never stepped, and until a run fails, a game accepts the step of any other thread with a line left. A refused step changes nothing, and the obstacle that's found for a thread is the real one.
 - A step does exactly what its read, write, wait, signal, lock or unlock says, and changes nothing else. An unlock is bad exactly when its thread doesn't hold the lock, and that thread is the one recorded.
-- A state is called a failure exactly when it's a deadlock, breaks a promise, or follows a bad unlock.
+- A state is called a failure exactly when it follows a bad unlock, breaks a promise, has a finished thread that holds a lock, or is a deadlock. The first of those that applies is the one that's found.
+- A lock can be left held only by the thread that has just run its last line. The locks that are found for a thread are exactly those that it holds, in the program's order.
 - Undo takes back just the last step, and restart takes back all of them. Neither changes the repair or the student's progress.
 
 **The server's search**
-- A counterexample is a legal schedule, it ends in the failure that the search names, and no shorter schedule fails.
+- A counterexample is a legal schedule, it ends in the failure that the search names, and no shorter schedule fails. If that's a lock left held, the thread that's found to blame is the one that takes the last step.
 - The search says "correct" only if no legal schedule leads to a failure, and its count is then exactly the number of reachable states. A puzzle counts as defended only while no schedule can break its current version.
+- In a version that's called correct or counts as defended, no schedule lets a thread finish while it holds a lock.
 - The search ends, and it says "unfinished" only if there are more reachable states than its budget.
 - Once repair is unlocked, the reply to `defend` begins with `CORRECT:` only if no schedule breaks the student's version, with `BROKEN:` only if one does, and otherwise with `UNFINISHED:`, which leaves their progress as it was. That includes a search that's called off.
 
@@ -51,7 +55,7 @@ These hold for any program, and not just the eight puzzles.
 - They take a puzzle's promises as given, and don't say that those fit its story.
 
 ## What's only tested
-- Reading commands, looking up names, choosing the right action for each command, and wording replies, including the numbers and the schedule in a verdict. Random dialogues on every puzzle are checked against a plain model that shares no logic with the server. For random repairs, the printed counterexample is also pasted back, and has to give the printed failure.
+- Reading commands, looking up names, choosing the right action for each command, and wording replies, including the numbers and the schedule in a verdict, and the names in a `LOCK LEFT HELD` line. Random dialogues on every puzzle are checked against a plain model that shares no logic with the server. For random repairs, the printed counterexample is also pasted back, and has to give the printed failure.
 - That the claims describe the game that was meant. The search is compared with the same plain model, on random programs of up to five threads, with every kind of promise.
 - That each puzzle can be broken, and can be repaired within the largest budget, that its names can't be confused, that its values can't overflow, and that no correct repair lets one go below zero.
 - That students can't change one another's games, that the server stays responsive while 40 of them run the largest search, and that no reply waits for a search that was pasted after it (test/classroom.py). Searches do wait in line for one another.
