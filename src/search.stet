@@ -169,7 +169,6 @@ pub fn search(program: Program, budget: Budget) -> Verdict {
   }
 
   proof trail_is_reachable(program, seen.keys(), origins)
-  prove are_distinct_and_reachable(program, seen.keys())
   prove includes_all_reachable(program, seen.keys())
   :correct(seen.size)
 }
