@@ -7,6 +7,10 @@ pub const max_locks = 8
 pub const max_semaphores = 2
 pub const max_lines = 40  // in one thread
 
+// A number that's written in a puzzle.
+pub const max_number = 300
+pub type Number = i16 where -max_number <= it <= max_number
+
 // Each of these is a position in one of a Program's lists.
 pub type ThreadId = Int where 0 <= it < max_threads
 pub type VariableId = Int where 0 <= it < max_variables
@@ -17,7 +21,7 @@ pub type SemaphoreId = Int where 0 <= it < max_semaphores
 pub type Sync = lock(LockId) | unlock(LockId) | wait(SemaphoreId) | signal(SemaphoreId)
 
 // What a write stores. Each thread has one register, which holds what it last read.
-pub type Source = constant(i16) | register_plus(i16)
+pub type Source = constant(Number) | register_plus(Number)
 
 pub type Instruction =
   | read(VariableId)
@@ -37,7 +41,7 @@ pub fn Line.instruction(self) -> Instruction {
 }
 
 pub data Thread { name: Text, lines: List<Line> } where lines.size <= max_lines
-pub data Variable { name: Text, initial: i16 = 0 }
+pub data Variable { name: Text, initial: Number = 0 }
 pub data Semaphore { name: Text, permits: u8 = 0 }
 
 pub type Timing = always | at_end
