@@ -1,0 +1,218 @@
+// Reads a teacher's file of puzzles from the top, as far as its first problem. README.md has the
+// format.
+import ./command { Mistake }
+import ./notation { WrittenPromise }
+import ./program {
+  Line, Program, Semaphore, Thread, Variable, max_lines, max_locks, max_semaphores, max_threads,
+  max_variables,
+}
+import ./puzzles { Puzzle }
+
+const max_puzzles = 50
+const max_promises = 4
+const min_threads = 2
+
+// A puzzle as its teacher wrote it, with their answer as its added lines.
+pub data Draft { line_number: Size, puzzle: Puzzle }
+
+// Why a file is refused.
+pub data Problem { line_number: Size, reason: Text }
+
+table Heading | label: Str {
+  puzzle      | "puzzle"
+  title       | "title"
+  story       | "story"
+  attack_hint | "attack hint"
+  repair_hint | "repair hint"
+  lesson      | "lesson"
+  variable    | "variable"
+  lock        | "lock"
+  semaphore   | "semaphore"
+  promise     | "promise"
+  thread      | "thread"
+}
+
+// A line of the file that isn't blank or a comment. `text` is what follows its heading, if any.
+data Row { number: Size, heading: Heading?, text: Str }
+
+fn Row.problem(self, reason: Str) -> Problem { Problem { line_number: @number, reason } }
+
+// Turns a mistake into a problem at this row.
+fn Row.blame<T: Owned>(self, action: fn() -> T fails Mistake) -> T fails Problem {
+  action() catch mistake { fail @problem(mistake.advice) }
+}
+
+fn rows_of(text: Str) -> List<Row> {
+  var rows = List<Row>()
+  for at, untrimmed in text.lines() {
+    line = untrimmed.trim()
+    if line.is_empty() or line.starts_with("#") { continue }
+    (label, rest) = line.cut(':')
+    if rest is some(value)
+        and Heading.all.first_where(known => known.label == label) is some(heading) {
+      rows.push(Row { number: at + 1, heading, text: value.trim() })
+    } else {
+      rows.push(Row { number: at + 1, heading: none, text: line })
+    }
+  }
+
+  rows
+}
+
+// Cuts the rows before each that has this heading. The first row always begins a section.
+fn sections(rows: [Row], heading: Heading) -> List<[Row]> {
+  var parts = List<[Row]>(), start = 0
+  for end in 1..=rows.size {
+    if end == rows.size or rows[end].heading == heading {
+      parts.push(rows[start..end])
+      start = end
+    }
+  }
+
+  parts
+}
+
+pub fn parse(text: Str) -> List<Draft> fails Problem {
+  rows = rows_of(text)
+  first = rows.first() else fail Problem { line_number: 1, reason: "The file has no puzzle." }
+  if first.heading is not some(:puzzle) { fail first.problem("Begin with: puzzle: NAME") }
+
+  var drafts = List<Draft>(), names = puzzles.all.map(puzzle => puzzle.name)
+  for section in sections(rows, :puzzle) {
+    opening = section[0]
+    if drafts.size == max_puzzles {
+      fail opening.problem("A file has at most {max_puzzles} puzzles.")
+    }
+
+    name = opening.blame(() => new_name(opening.text, edit names))
+    drafts.push(Draft { line_number: opening.number, puzzle: parse_puzzle(name, section) })
+  }
+
+  drafts
+}
+
+// A puzzle that's partway through being read.
+type Reader {
+  program: Program = Program { threads: [], variables: [], promises: [] },
+  promises: List<WrittenPromise> = [],
+  names: List<Text> = [],  // of its variables, locks, semaphores and threads
+  title: Text? = none,
+}
+
+fn parse_puzzle(name: Str, rows: [Row]) -> Puzzle fails Problem {
+  opening = rows[0]
+  parts = sections(rows, :thread)
+  headings = parts[0][1..]
+  variables = texts_of(headings, :variable).map(text => copy setting(text).0)
+
+  var reader = Reader {}
+  for row in headings { row.blame(() => reader.read_heading(row, variables)) }
+  title = reader.title else fail opening.problem("This puzzle has no title.")
+  reader.program.promises = reader.promises.map(promise => promise.resolved(reader.program))
+
+  for part in parts[1..] { reader.read_thread(part[0], part[1..]) }
+  if reader.program.threads.size < min_threads {
+    fail opening.problem("A puzzle needs at least {min_threads} threads.")
+  }
+
+  Puzzle {
+    name,
+    title,
+    story: texts_of(headings, :story).join("\n"),
+    attack_hint: texts_of(headings, :attack_hint).join("\n"),
+    repair_hint: texts_of(headings, :repair_hint).join("\n"),
+    lesson: texts_of(headings, :lesson).join("\n"),
+    program: reader.program,
+  }
+}
+
+fn texts_of(rows: [Row], heading: Heading) -> List<Str> {
+  rows.filter(row => row.heading == heading).map(row => row.text)
+}
+
+// `variables` names all of the puzzle's variables, including those that are declared further down.
+fn Reader.read_heading(edit self, row: Row, variables: [Text]) fails Mistake {
+  heading = row.heading else fail Mistake {
+    advice: "A heading goes here: {Heading.all.map(known => known.label).join(", ")}.",
+  }
+
+  match heading {
+    :title => {
+      if @title is not none { fail Mistake { advice: "This puzzle already has a title." } }
+      if row.text.is_empty() { fail Mistake { advice: "A title can't be empty." } }
+      @title = row.text
+    }
+    :variable => {
+      check_room(@program.variables.size, max_variables, "variables")
+      (name, value) = @declaration(row.text)
+      @program.variables.push(Variable { name, initial: notation.number(value) })
+    }
+    :lock => {
+      check_room(@program.locks.size, max_locks, "locks")
+      @program.locks.push(new_name(row.text, edit @names))
+    }
+    :semaphore => {
+      check_room(@program.semaphores.size, max_semaphores, "semaphores")
+      (name, value) = @declaration(row.text)
+      @program.semaphores.push(Semaphore { name, permits: notation.permits(value) })
+    }
+    :promise => {
+      check_room(@promises.size, max_promises, "promises")
+      @promises.push(notation.promise(row.text, variables))
+    }
+    :story | :attack_hint | :repair_hint | :lesson => {}  // Any text will do.
+    :puzzle | :thread => panic("these begin sections of their own")
+  }
+}
+
+// Reads "cash = 20" as a new name, and the text of its starting value.
+fn Reader.declaration(edit self, text: Str) -> (Text, Text) fails Mistake {
+  (name, value) = setting(text)
+  if value.is_empty() {
+    fail Mistake { advice: "Give a name and a number, as in: x = 0" }
+  }
+
+  (new_name(name, edit @names), value)
+}
+
+fn setting(text: Str) -> (Str, Str) {
+  (name, value) = text.cut('=')
+  (name.trim(), (value else "").trim())
+}
+
+fn Reader.read_thread(edit self, opening: Row, rows: [Row]) fails Problem {
+  name = opening.blame(() => {
+    check_room(@program.threads.size, max_threads, "threads")
+    new_name(opening.text, edit @names)
+  })
+
+  // The board shows a lock's holder or else "free", and a thread's name by itself is a step.
+  is_command = (command.parse(name) is not :other(_)) catch _ { true }
+  if name == "free" or is_command { fail opening.problem("A thread can't be called {name}.") }
+
+  var lines = List<Line>()
+  for row in rows {
+    if row.heading is not none { fail row.problem("Headings go before a puzzle's threads.") }
+    if lines.size == max_lines { fail row.problem("A thread has at most {max_lines} lines.") }
+    lines.push(row.blame(() => notation.line(row.text, @program)))
+  }
+
+  if not lines.any(line => line is :given(_)) {
+    fail opening.problem("A thread needs a line that isn't marked +.")
+  }
+
+  @program.threads.push(Thread { name, lines })
+}
+
+fn new_name(word: Str, edit taken: List<Text>) -> Text fails Mistake {
+  name = notation.name(word)
+  if taken.has(name) { fail Mistake { advice: "The name {name} is already taken." } }
+  taken.push(name)
+  name
+}
+
+fn check_room(count: Size, limit: Size, things: Str) fails Mistake {
+  if count >= limit {
+    fail Mistake { advice: "A puzzle has at most {limit} {things}." }
+  }
+}

@@ -1,0 +1,169 @@
+import ./program { Promise }
+import ./samples { sloppy, till, with_lines }
+
+fn refused_at(text: Str) -> Size? {
+  _ = parse(text) catch problem { return problem.line_number }
+  none
+}
+
+// Numbers the copies of some text, wherever it has a %.
+fn copies(count: Size, text: Str) -> Text {
+  List.filled_by(count, at => text.replace("%", "{at}")).join("\n")
+}
+
+test "the till is read with its answer" {
+  lines: List<Line> = [
+    :added(:lock(0)),
+    :given(:read(0)),
+    :given(:write(0, :register_plus(5))),
+    :added(:unlock(0)),
+  ]
+  puzzle = Puzzle {
+    name: "till",
+    title: "Two clerks, one till",
+    story: "Each clerk adds 5.",
+    attack_hint: "Let both look first.",
+    repair_hint: "Take turns.",
+    lesson: "Guard read and write together.",
+    program: Program {
+      threads: [Thread { name: "clerk1", lines }, Thread { name: "clerk2", lines }],
+      variables: [Variable { name: "cash", initial: 20 }],
+      locks: ["m"],
+      semaphores: [Semaphore { name: "ready" }],
+      promises: [Promise { timing: :at_end, terms: [0], relation: :equals, bound: 30 }],
+    },
+  }
+
+  expect parse(till) == [Draft { line_number: 1, puzzle }]
+  expect parse("{till}\n\n{sloppy}").map(draft => draft.line_number) == [1, 22]
+}
+
+test "indentation, blank lines, comments and Windows line ends are ignored, but counted" {
+  noisy = "\u{feff}# A comment\r\n" + till.replace("\n", " \r\n\r\n  # thread: x\r\n\t") + "\r\n"
+  expect parse(noisy) == [Draft { line_number: 2, puzzle: parse(till)[0].puzzle }]
+  expect refused_at(noisy.replace("title:", "titel:")) == 5
+}
+
+test "the headings come in any order" {
+  var lines = till.lines()
+  lines.swap(each(1..10), each(1..10))
+  expect parse(lines.join("\n")) == parse(till)
+}
+
+test "repeating a story, a hint or a lesson adds a line to it" {
+  more = "story:\nlesson: L\nattack hint: A\nstory: # thread: S\nrepair hint: R\nthread: clerk1"
+  puzzle = parse(with_lines(till, [(11, more)]))[0].puzzle
+  expect puzzle.story == "Each clerk adds 5.\n\n# thread: S"
+  expect puzzle.attack_hint == "Let both look first.\nA"
+  expect puzzle.repair_hint == "Take turns.\nR"
+  expect puzzle.lesson == "Guard read and write together.\nL"
+}
+
+test "a bad line is refused at that line" {
+  cases: List<(Int, Str)> = [
+    (1, "puzzle: counter"),
+    (1, "puzzle: 9"),
+    (1, "title: Too soon"),
+    (2, "title:"),
+    (2, "titel: Two clerks"),
+    (3, "title: Again"),
+    (3, "lock m"),
+    (7, "variable: cash"),
+    (7, "variable: cash = -301"),
+    (8, "lock: cash"),
+    (8, "lock: m n"),
+    (9, "semaphore: m = 0"),
+    (9, "semaphore: ready = 51"),
+    (10, "promise: at the end, m is 30"),
+    (11, "thread: undo"),
+    (11, "thread: ready"),
+    (12, "+ write cash = 0"),
+    (13, "r = read money"),
+    (14, "write cash = r + 301"),
+    (15, "lock: n"),
+    (15, "story: r = read cash"),
+    (16, "thread: clerk1"),
+    (16, "thred: clerk2"),
+  ]
+
+  for (number, text) in cases {
+    expect refused_at(with_lines(till, [(number, text)])) == number
+  }
+}
+
+test "a thread can't be called free or have a command's name, but anything else can" {
+  commands = "help list play show hint step undo restart add wrap remove clear defend quit exit"
+  for name in "free {commands}".words() {
+    expect refused_at(till.replace("clerk2", name)) == 16
+    for other in ["ready", "cash", "till"] { expect refused_at(till.replace(other, name)) is none }
+  }
+}
+
+test "two puzzles can't share a name, but the things in them can" {
+  expect refused_at("{till}\n{till}") == 21
+  expect refused_at("{till}\n{till.replace("puzzle: till", "puzzle: cash")}") is none
+}
+
+test "what's missing is reported where its part begins" {
+  expect refused_at(each("", "\n# Nothing yet\n")) == 1
+  expect refused_at("\n" + with_lines(till, [(2, "")])) == 2
+  expect refused_at("\n" + with_lines(till, [(16, "")])) == 2
+  expect refused_at("{till}\npuzzle: bare\ntitle: Bare") == 21
+  expect refused_at(with_lines(till, [(13, ""), (14, "")])) == 11
+  expect refused_at("{till}\nthread: idle") == 21
+}
+
+test "of several problems, the first is named" {
+  expect refused_at(with_lines(till, [(9, "?"), (13, "?")])) == 9
+  expect refused_at(with_lines(till, [(2, ""), (13, "?")])) == 1
+  expect refused_at(with_lines(till, [(3, "promise: always, money is 0"), (5, "?")])) == 3
+
+  // These promises are about variables that the teacher did declare.
+  expect refused_at(with_lines(till, [(3, "promise: always, cash is 0"), (7, "variable: cash")]))
+    == 7
+  fifth = "promise: always, v4 is 0\n" + copies(5, "variable: v% = 0")
+  expect refused_at(with_lines(till, [(3, fifth)])) == 8
+}
+
+test "each limit on headings can be reached, and the line that passes it is refused" {
+  // The till has one of each already.
+  (limit, text) = each(
+    (4, "variable: v% = 0"),
+    (8, "lock: l%"),
+    (2, "semaphore: s% = 50"),
+    (4, "promise: always, cash is %"),
+  )
+  expect refused_at(with_lines(till, [(11, "{copies(limit - 1, text)}\nthread: t")])) is none
+  expect refused_at(with_lines(till, [(11, "{copies(limit, text)}\nthread: t")])) == 10 + limit
+}
+
+test "a puzzle has up to five threads, of up to 40 lines with the marked ones" {
+  expect refused_at("{till}\n{copies(3, "thread: t%\nlock m")}") is none
+  expect refused_at("{till}\n{copies(4, "thread: t%\nlock m")}") == 27
+
+  line = each("signal ready", "+ signal ready")
+  expect refused_at("{till}\n{copies(36, line)}") is none
+  expect refused_at("{till}\n{copies(37, line)}") == 57
+}
+
+test "a file has up to 50 puzzles" {
+  numbered = till.replace("puzzle: till", "puzzle: till%")
+  expect parse(copies(50, numbered)).size == 50
+  expect refused_at(copies(51, numbered)) == 1001
+}
+
+test "no jumble of lines can crash the reader, and a refusal names a line of the file" (
+  moves: List<(u8, u8)>,
+  junk: (u8, Text)?,
+) {
+  samples = "{till}\n{sloppy}"
+  var lines = samples.lines()
+  for (from, to) in moves {
+    lines[Int(to) % lines.size] = samples.lines()[Int(from) % lines.size]
+  }
+
+  if junk is some((at, text)) { lines[Int(at) % lines.size] = text }
+
+  file = lines.join("\n")
+  if refused_at(file) is some(number) { expect 1 <= number <= file.lines().size }
+}
