@@ -42,3 +42,16 @@ pub fn with_lines(file: Str, changes: [(Int, Str)]) -> Text {
   for (number, text) in changes { lines[number - 1] = text }
   lines.join("\n")
 }
+
+// The till, with an answer that orders the clerks by the semaphore.
+pub fn ordered_till() -> Text {
+  with_lines(till, [(12, ""), (15, "+ signal ready"), (17, "+ wait ready"), (20, "")])
+}
+
+// Its answer has 10,000 states for each of ann's reads, and 30,000 more.
+pub fn crowd(reads: Size) -> Text {
+  var file = "puzzle: crowd\ntitle: A crowd\nvariable: x = 0\nlock: m\n"
+  file += "thread: ann\n" + "r = read x\n".repeat(reads) + "lock m\n+ unlock m\n"
+  for name in ["bob", "cy", "dee", "eve"] { file += "thread: {name}\n" + "r = read x\n".repeat(9) }
+  file
+}

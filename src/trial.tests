@@ -1,0 +1,72 @@
+import ./samples { crowd, ordered_till, sloppy, till, with_lines }
+
+fn outcome(text: Str) -> Text {
+  _ = load(text) catch problem { return "{problem.line_number}: {problem.reason}" }
+  "accepted"
+}
+
+test "students get the puzzle without its marked lines, whichever answer it had" {
+  clerk = program.thread("clerk1", [:read(0), :write(0, :register_plus(5))])
+  expect load(till)[0].program.threads == [clerk, Thread { ..clerk, name: "clerk2" }]
+  expect load(ordered_till()) == load(till)
+}
+
+const half_answered = with_lines(till, [(17, ""), (20, "")])
+
+expect outcome(half_answered) == """
+  1: A schedule breaks the answer.
+  PROMISE BROKEN: cash is 25, and should be 30.
+  A shortest schedule: step clerk1 clerk1 clerk2 clerk1 clerk1 clerk2
+  """
+
+expect outcome(till.replace("  + ", ""))
+  == "1: No schedule breaks this puzzle, so there's nothing to repair."
+
+test "a puzzle that fails before anyone takes a step is refused, though its answer is correct" {
+  stuck = """
+    puzzle: stuck
+    title: Stuck
+    semaphore: go = 0
+    thread: ann
+      + signal go
+      + signal go
+      wait go
+    thread: bob
+      wait go
+    """
+  expect search.search(puzzle_file.parse(stuck)[0].puzzle.program, max_budget) is :correct(_)
+  expect outcome(stuck) == """
+    1: This puzzle fails before anyone takes a step.
+    DEADLOCK: every thread that hasn't finished is blocked.
+    """
+}
+
+test "of the reasons to refuse a puzzle, the first that applies is given" {
+  expect outcome(with_lines(till, [(10, "promise: always, cash is 30")]))
+    .starts_with("1: This puzzle fails before anyone takes a step.\nPROMISE BROKEN: cash is 20,")
+  expect outcome(with_lines(till, [(10, ""), (15, "")])).starts_with("1: No schedule breaks")
+}
+
+test "an answer may be broken by a schedule of no steps" {
+  expect outcome(till.replace("+ lock m", "+ wait ready")) == """
+    1: A schedule breaks the answer.
+    DEADLOCK: every thread that hasn't finished is blocked.
+    The shortest schedule is empty.
+    """
+}
+
+test "puzzles are tried in order, once the whole file reads well" {
+  unanswered = sloppy.replace("+ unlock key", "")
+  expect outcome("{till}\n{sloppy}") == "accepted"
+  expect outcome("{till}\n{unanswered}")
+    .starts_with("21: A schedule breaks the answer.\nLOCK LEFT HELD: ann finished holding key.")
+  expect outcome("{half_answered}\n{unanswered}").starts_with("1: ")
+  expect outcome("{half_answered}\n{sloppy}\n?").starts_with("30: ")
+}
+
+test "a search may use 200,000 states, and one that needs more is named" {
+  expect outcome(crowd(17)) == "accepted"
+  expect outcome(crowd(18)) == "1: UNFINISHED: the search of the answer needs over 200,000 states."
+  expect outcome(crowd(38))
+    == "1: UNFINISHED: the search for a schedule that breaks the puzzle needs over 200,000 states."
+}
