@@ -77,7 +77,7 @@ pub fn parse(text: Str) -> List<Draft> fails Problem {
   first = rows.first() else fail Problem { line_number: 1, reason: "The file has no puzzle." }
   if first.heading is not some(:puzzle) { fail first.problem("Begin with: puzzle: NAME") }
 
-  var drafts = List<Draft>(), names = puzzles.all.map(puzzle => puzzle.name)
+  var drafts = List<Draft>(), names = puzzles.built_in.map(puzzle => puzzle.name)
   for section in sections(rows, :puzzle) {
     opening = section[0]
     if drafts.size == max_puzzles {

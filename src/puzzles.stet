@@ -11,7 +11,7 @@ pub data Puzzle {
   program: Program,
 }
 
-pub const all: List<Puzzle> = [
+pub const built_in: List<Puzzle> = [
   counter(),
   mailbox(),
   transfer(),
@@ -23,9 +23,9 @@ pub const all: List<Puzzle> = [
 ]
 
 // Finds a puzzle's position from its name, or from its number in the list.
-pub fn find(word: Str) -> Size? {
-  if word.to_int() is some(number) and 1 <= number <= all.size { return number - 1 }
-  all.find_where(puzzle => puzzle.name == word)
+pub fn find(puzzles: [Puzzle], word: Str) -> Size? {
+  if word.to_int() is some(number) and 1 <= number <= puzzles.size { return number - 1 }
+  puzzles.find_where(puzzle => puzzle.name == word)
 }
 
 fn counter() -> Puzzle {

@@ -3,18 +3,18 @@ import ./machine
 import ./program { max_threads }
 import ./search
 
-expect find("mailbox") == find("2")
-expect find(each("0", "99", "-1", "", "count")) is none
+expect find(built_in, "mailbox") == find(built_in, "2")
+expect find(built_in, each("0", "99", "-1", "", "count")) is none
 
 test "every puzzle starts out healthy, and can be broken" {
-  program = all[each(0..all.size)].program
+  program = built_in[each(0..built_in.size)].program
   expect machine.failure(program, machine.start(program)) is none
   expect search.search(program, search.max_budget) is :broken(_, :broken_promise | :deadlock)
 }
 
 // A counterexample names threads, so it only replays if each name leads back to its own thread.
 test "a student can type every name in a puzzle, and no two can be confused" {
-  program = all[each(0..all.size)].program
+  program = built_in[each(0..built_in.size)].program
   threads = program.threads.map(thread => thread.name)
   initials = threads.map(name => copy name.first_bytes(1))
   semaphores = program.semaphores.map(semaphore => semaphore.name)
@@ -27,7 +27,7 @@ test "a student can type every name in a puzzle, and no two can be confused" {
 // A repair can allow schedules that the original doesn't, so searching the original can't show
 // this.
 test "no schedule can overflow a value, and a student can remove none of a puzzle's lines" {
-  program = all[each(0..all.size)].program
+  program = built_in[each(0..built_in.size)].program
   var furthest = program.variables.sum(variable => Int(variable.initial).abs())
   for line in program.threads.flat_map(thread => thread.lines) {
     expect line is :given(_)
@@ -44,7 +44,7 @@ test "no schedule can overflow a value, and a student can remove none of a puzzl
 // Every variable counts something, such as loaves or seats. A repair only chooses among the orders
 // of a puzzle's reads and writes, so trying all of those orders covers every repair.
 test "no repair can be called correct if it lets a count go below zero" {
-  var program = copy all[each(0..all.size)].program
+  var program = copy built_in[each(0..built_in.size)].program
   for edit code in program.threads {
     code.lines.retain(line => line.instruction() is not :sync(_) | :wait_until(_, _))
   }

@@ -4,7 +4,7 @@ import ./command { Command, Mistake, Verb }
 import ./game { Game, RepairLocked, Stage }
 import ./machine
 import ./program { LockId, Program, SemaphoreId, Sync, ThreadId, max_lines }
-import ./puzzles
+import ./puzzles { Puzzle }
 import ./repair { Edit, EditRefusal }
 import ./search { Budget, is_unbreakable }
 import ./view
@@ -33,10 +33,10 @@ const help = """
   """
 
 // There's a game for each puzzle, so switching between them loses nothing.
-pub type Session { games: List<Game>, current: Size = 0 }
+pub type Session { puzzles: [Puzzle], games: List<Game>, current: Size = 0 }
 
-pub fn new() -> Session {
-  Session { games: puzzles.all.map(puzzle => Game(puzzle.program)) }
+pub fn new(offered: [Puzzle] = puzzles.built_in) -> Session {
+  Session { puzzles: offered, games: offered.map(puzzle => Game(puzzle.program)) }
 }
 
 fn Session.game(self) -> edit Game { @games[@current] }
@@ -49,7 +49,7 @@ table progress(stage: Stage) -> Str {
 
 pub fn Session.prompt(self) -> Text {
   mode = if @game().stage is :breaking { "break" } else { "repair" }
-  "{puzzles.all[@current].name}/{mode}> "
+  "{@puzzles[@current].name}/{mode}> "
 }
 
 pub fn Session.greeting(self) -> Text {
@@ -107,13 +107,13 @@ fn Session.carry_out(edit self, request: Command) -> Text {
     :help => help
     :list => @list()
     :play(word) => {
-      @current = puzzles.find(word)
+      @current = puzzles.find(@puzzles, word)
         else fail Mistake { advice: "There's no such puzzle. Type list to see them." }
       @show()
     }
     :show => @show()
     :hint => {
-      puzzle = puzzles.all[@current]
+      puzzle = @puzzles[@current]
       if @game().stage is :breaking { puzzle.attack_hint } else { puzzle.repair_hint }
     }
     :step(names) => @step(names)
@@ -150,7 +150,7 @@ fn Session.carry_out(edit self, request: Command) -> Text {
 
 fn Session.list(self) -> Text {
   var rows = List<List<Text>>()
-  for at, puzzle in puzzles.all {
+  for at, puzzle in @puzzles {
     cursor = if at == @current { ">" } else { " " }
     rows.push(["{cursor} {at + 1}", puzzle.name, puzzle.title, progress(@games[at].stage)])
   }
@@ -159,9 +159,9 @@ fn Session.list(self) -> Text {
 }
 
 fn Session.show(self) -> Text {
-  puzzle = puzzles.all[@current]
+  puzzle = @puzzles[@current]
   """
-    Puzzle {@current + 1} of {puzzles.all.size}: {puzzle.title}
+    Puzzle {@current + 1} of {@puzzles.size}: {puzzle.title}
     {puzzle.story}
     {view.promises(puzzle.program)}
 
@@ -212,10 +212,12 @@ fn Session.step(edit self, names: [Text]) -> Text fails Mistake {
 }
 
 fn repair_invitation(program: Program) -> Text {
+  // A puzzle with no lock or semaphore would be its own answer, so it's never accepted.
+  thread = program.threads[0].name
   example = if program.semaphores.first() is some(semaphore) {
-    "add ann 1 signal {semaphore.name}"
+    "add {thread} 1 signal {semaphore.name}"
   } else {
-    "add ann 1 lock {program.locks.last() else panic("a puzzle has a lock or a semaphore")}"
+    "add {thread} 1 lock {program.locks.last() else panic("a puzzle has a lock or a semaphore")}"
   }
 
   """
@@ -239,12 +241,12 @@ fn Session.defend(edit self, budget: Budget) -> Text {
   if verdict is not :correct(_) { return report }
 
   onward = if @games.find_where(game => game.stage is not :defended) is some(at) {
-    "For another, type: play {puzzles.all[at].name}"
+    "For another, type: play {@puzzles[at].name}"
   } else {
     "You've defended every puzzle. I have no unkindness left."
   }
 
-  "{report}\n\n{puzzles.all[@current].lesson}\n\n{onward}"
+  "{report}\n\n{@puzzles[@current].lesson}\n\n{onward}"
 }
 
 fn find_sync(program: Program, verb: Verb, name: Str) -> Sync fails Mistake {
@@ -270,9 +272,14 @@ fn unknown(kind: Str, names: [Text]) -> Mistake {
   Mistake { advice: "There's no such {kind}. This puzzle has: {choices}." }
 }
 
-// A thread goes by its name, or by its first letter.
+// A thread goes by its name, or by a first letter that no other thread begins with.
 fn find_thread(program: Program, word: Str) -> ThreadId fails Mistake {
   names = program.threads.map(thread => thread.name)
-  names.find_where(name => name == word or name.first_bytes(1) == word)
-    else fail unknown("thread", names)
+  if names.find(word) is some(id) { return id }
+  initials = names.map(name => name.first_bytes(1))
+  if initials.count(initial => initial == word) == 1 and initials.find(word) is some(id) {
+    return id
+  }
+
+  fail unknown("thread", names)
 }

@@ -1,5 +1,7 @@
 import tasks
 import ./plain_game { PlainGame }
+import ./samples { crowd, ordered_till, till }
+import ./trial
 
 // Sends each line in turn, and returns the last reply.
 fn Session.say(edit self, lines: Str) -> Text {
@@ -150,7 +152,7 @@ test "a forgotten unlock breaks a repair, until the student adds it" {
   expect report.starts_with("BROKEN: ")
   expect report.lines().has(blame)
   expect report.ends_with("See for yourself: {steps}")
-  expect not report.contains(puzzles.all[1].lesson)
+  expect not report.contains(puzzles.built_in[1].lesson)
   expect not session.say("list").contains("defended")
   expect session.say(steps).ends_with(blame)
 
@@ -265,7 +267,8 @@ table Solution | attack: Str       | repair: Str {
   dinner       | "a b c d e"       | "wrap a 1 4 bill; wrap b 1 4 bill; wrap c 1 4 bill; wrap d 1 4 bill; wrap e 1 4 bill"
 }
 
-expect Solution.all.map(solution => copy solution.name) == puzzles.all.map(puzzle => puzzle.name)
+expect Solution.all.map(solution => copy solution.name)
+  == puzzles.built_in.map(puzzle => puzzle.name)
 
 test "every puzzle can be broken by hand, and then repaired" {
   solution = each(Solution.all)
@@ -321,8 +324,8 @@ test "the bakery's customers may wait outside the lock, but have to take it to b
 
 test "the hint follows the stage" {
   var session = new()
-  expect session.say("hint") == puzzles.all[0].attack_hint
-  expect session.say("a b a b\nhint") == puzzles.all[0].repair_hint
+  expect session.say("hint") == puzzles.built_in[0].attack_hint
+  expect session.say("a b a b\nhint") == puzzles.built_in[0].repair_hint
 }
 
 test "each correct repair earns its lesson and points onward, until none is left" {
@@ -330,7 +333,7 @@ test "each correct repair earns its lesson and points onward, until none is left
   for at, solution in Solution.all {
     edits = solution.repair.replace("; ", "\n")
     reply = session.say("play {solution.name}\n{solution.attack}\n{edits}\ndefend 200000")
-    expect reply.contains(puzzles.all[at].lesson)
+    expect reply.contains(puzzles.built_in[at].lesson)
     expect reply.ends_with(Solution.all.get(at + 1).map(next => "play {next.name}") else "left.")
   }
 }
@@ -418,7 +421,7 @@ type Turn =
   | solve
 
 fn typed_lines(puzzle: Solution, turn: Turn) -> Text {
-  program = puzzles.all[Int(puzzle)].program
+  program = puzzles.built_in[Int(puzzle)].program
   threads = program.threads.map(thread => thread.name)
   match turn {
     :move(move) => typed(program, move)
@@ -434,7 +437,7 @@ fn typed_lines(puzzle: Solution, turn: Turn) -> Text {
 
 fn expect_model_agrees(turns: [Turn]) {
   var session = new(), current = Solution.counter
-  var models = puzzles.all.map(puzzle => PlainGame(puzzle.program))
+  var models = puzzles.built_in.map(puzzle => PlainGame(puzzle.program))
   for turn in turns {
     if turn is :play(other) { current = other }
     for line in typed_lines(current, turn).lines() {
@@ -468,7 +471,7 @@ test "every puzzle's solution agrees with the plain model, and so does taking it
 }
 
 test "the philosophers' thousands of states are reported as the plain model counts them" {
-  var session = new(), model = PlainGame(puzzles.all[Int(Solution.dinner)].program)
+  var session = new(), model = PlainGame(puzzles.built_in[Int(Solution.dinner)].program)
   var lines = "play dinner\nstep a b c d e"
   for name in "abcde".chars {
     lines += "\nwrap {name} 3 4 bill\nadd {name} 1 wait chairs\nadd {name} 10 signal chairs"
@@ -488,4 +491,89 @@ test "no line can crash a session" (lines: List<List<u8>>) {
     request = command.parse(line) catch _ { continue }
     expect not session.respond(request).is_empty()
   }
+}
+
+// The eight puzzles, and then those in a teacher's file.
+fn with_file(text: Str) -> List<Puzzle> { puzzles.built_in + trial.load(text) }
+
+// The greeting, and then each reply with the prompt that follows it.
+fn transcript(file: Str, lines: [Str]) -> List<Text> {
+  offered = with_file(file)
+  var session = new(offered)
+  [session.greeting()] + lines.map(line => session.say(line) + "\n\n" + session.prompt())
+}
+
+const till_dialogue: List<Text> = [
+  "list",
+  "play 9",
+  "defend",
+  "step clerk1 c",
+  "step clerk1 clerk2 clerk1 clerk2",
+  "defend",
+  "wrap clerk1 1 2 m",
+  "wrap clerk2 1 2 m",
+  "defend",
+]
+
+test "a teacher's puzzle follows the eight, and plays by the same rules" {
+  offered = with_file(till)
+  var session = new(offered)
+  expect session.say("list").lines().size == 9
+  expect session.say("play 9") == """
+    Puzzle 9 of 9: Two clerks, one till
+    Each clerk adds 5.
+    Promise: once every thread has finished, cash is 30.
+
+      clerk1 (r = 0)           clerk2 (r = 0)
+    > 1  r = read cash       > 1  r = read cash
+      2  write cash = r + 5    2  write cash = r + 5
+
+    Variables:  cash = 20
+    Locks:      m (free)
+    Semaphores: ready = 0
+    Can run:    clerk1, clerk2
+    """
+  expect session.say("hint") == "Let both look first."
+  expect session.say("defend") == "Break the program first. That unlocks repair mode."
+  expect session.say("step clerk1 c") == "There's no such thread. This puzzle has: clerk1, clerk2."
+  expect session.game().run.schedule.is_empty()
+
+  reply = session.say("step clerk1 clerk2 clerk1 clerk2")
+  expect reply.contains("PROMISE BROKEN: cash is 25, and should be 30.\n\nYou broke it!")
+  expect reply.contains("as in: add clerk1 1 signal ready\n")
+  expect session.prompt() == "till/repair> "
+  expect session.say("defend").starts_with("BROKEN")
+  expect session.say("wrap clerk1 1 2 m\nwrap clerk2 1 2 m\ndefend") == """
+    CORRECT: I checked all 17 reachable states, and no schedule breaks it.
+
+    Guard read and write together.
+
+    For another, type: play counter
+    """
+}
+
+expect transcript(ordered_till(), till_dialogue) == transcript(till, till_dialogue)
+
+test "an answer that needs the whole of the largest budget is called correct" {
+  offered = with_file(crowd(17))
+  var session = new(offered)
+  expect session.say("play crowd\nstep" + " ann".repeat(18)).contains("as in: add ann 1 lock m\n")
+  expect session.say("add ann 19 unlock m\ndefend 200000")
+    .starts_with("CORRECT: I checked all 200,000 reachable states")
+}
+
+test "a first letter that two threads share is refused like an unknown thread" {
+  offered = with_file(till)
+  var session = new(offered)
+  _ = session.say("play till\nclerk1 clerk2 clerk1 clerk2")
+  line = each("%", "step %", "clerk1 %", "add % 1 lock m", "wrap % 1 2 m", "remove % 1")
+  expect session.say(line.replace("%", "c")) == session.say(line.replace("%", "z"))
+  expect session.game().run.schedule == [0, 1, 0, 1]
+}
+
+test "a full name always works, even if it's another thread's first letter" {
+  offered = with_file(till.replace("clerk2", "c") + "\nthread: dee\nr = read cash")
+  var session = new(offered)
+  _ = session.say("play till\nc clerk1 d")
+  expect session.game().run.schedule == [1, 0, 2]
 }

@@ -2,7 +2,7 @@ import ./program { Semaphore }
 import ./puzzles
 
 fn program_of(name: Str) -> Program {
-  puzzles.all[puzzles.find(name) else panic("no such puzzle")].program
+  puzzles.built_in[puzzles.find(puzzles.built_in, name) else panic("no such puzzle")].program
 }
 
 expect promises(program_of("transfer"))
@@ -76,7 +76,7 @@ test "the board shows threads of different lengths side by side" {
 }
 
 test "every puzzle fits an 80-column terminal" {
-  puzzle = puzzles.all[each(0..puzzles.all.size)]
+  puzzle = puzzles.built_in[each(0..puzzles.built_in.size)]
   program = puzzle.program
   prose = [puzzle.story, puzzle.attack_hint, puzzle.repair_hint, puzzle.lesson].join("\n")
   for text in [prose, promises(program), board(program, machine.start(program))] {
