@@ -114,7 +114,8 @@ fn Session.carry_out(edit self, request: Command) -> Text {
     :show => @show()
     :hint => {
       puzzle = @puzzles[@current]
-      if @game().stage is :breaking { puzzle.attack_hint } else { puzzle.repair_hint }
+      hint = if @game().stage is :breaking { puzzle.attack_hint } else { puzzle.repair_hint }
+      if hint.is_blank() { "There's no hint for this one." } else { hint }
     }
     :step(names) => @step(names)
     :other(words) => {
@@ -160,13 +161,13 @@ fn Session.list(self) -> Text {
 
 fn Session.show(self) -> Text {
   puzzle = @puzzles[@current]
-  """
-    Puzzle {@current + 1} of {@puzzles.size}: {puzzle.title}
-    {puzzle.story}
-    {view.promises(puzzle.program)}
+  heading = "Puzzle {@current + 1} of {@puzzles.size}: {puzzle.title}"
+  "{join_present([heading, puzzle.story, view.promises(puzzle.program)], "\n")}\n\n{@board()}"
+}
 
-    {@board()}
-    """
+// A teacher's puzzle may have no story, promise or lesson, and that leaves no gap.
+fn join_present(parts: [Str], separator: Str) -> Text {
+  parts.filter(part => not part.is_blank()).join(separator)
 }
 
 // The current run, and how it ended if it has.
@@ -176,7 +177,8 @@ fn Session.board(self) -> Text {
   if run.failure() is some(kind) {
     "{board}\n\n{view.failure(run.program, run.state, kind)}"
   } else if machine.is_finished(run.program, run.state) {
-    "{board}\n\nThe promise held on this schedule. Try another, with undo or restart."
+    outcome = if run.program.promises.is_empty() { "Nothing failed" } else { "The promise held" }
+    "{board}\n\n{outcome} on this schedule. Try another, with undo or restart."
   } else {
     board
   }
@@ -246,7 +248,7 @@ fn Session.defend(edit self, budget: Budget) -> Text {
     "You've defended every puzzle. I have no unkindness left."
   }
 
-  "{report}\n\n{@puzzles[@current].lesson}\n\n{onward}"
+  "{report}\n\n{join_present([@puzzles[@current].lesson, onward], "\n\n")}"
 }
 
 fn find_sync(program: Program, verb: Verb, name: Str) -> Sync fails Mistake {

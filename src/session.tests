@@ -1,6 +1,6 @@
 import tasks
 import ./plain_game { PlainGame }
-import ./samples { crowd, ordered_till, till }
+import ./samples { crowd, ordered_till, sloppy, till, with_lines }
 import ./trial
 
 // Sends each line in turn, and returns the last reply.
@@ -576,4 +576,31 @@ test "a full name always works, even if it's another thread's first letter" {
   var session = new(offered)
   _ = session.say("play till\nc clerk1 d")
   expect session.game().run.schedule == [1, 0, 2]
+}
+
+test "a puzzle needs no story, hint, lesson or promise, and no reply speaks of them" {
+  offered = with_file("{till}\n{sloppy}")
+  var session = new(offered)
+  expect session.say("play sloppy")
+    .starts_with("Puzzle 10 of 10: Who has the key?\n\n  ann (r = 0)")
+  expect session.say("hint") == "There's no hint for this one."
+  expect session.say("a").contains("LOCK LEFT HELD: ann finished holding key.\n\nYou broke it!")
+  expect session.say("hint") == "There's no hint for this one."
+  expect session.say("add ann 2 unlock key\na a b b")
+    .ends_with("key (free)\n\nNothing failed on this schedule. Try another, with undo or restart.")
+  expect session.say("defend") == """
+    CORRECT: I checked all 8 reachable states, and no schedule breaks it.
+
+    For another, type: play counter
+    """
+
+  lines = ["play 9", "help", "list", "a", "defend", "add a 2 unlock key", "a a b b", "show"]
+  for reply in transcript(sloppy, lines)[1..] { expect not reply.lower_ascii().contains("promise") }
+}
+
+test "a hint for one stage isn't given in the other" {
+  offered = with_file(with_lines(till, [(4, each("", "attack hint:"))]))
+  var session = new(offered)
+  expect session.say("play till\nhint") == "There's no hint for this one."
+  expect session.say("clerk1 clerk2 clerk1 clerk2\nhint") == "Take turns."
 }
