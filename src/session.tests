@@ -604,3 +604,20 @@ test "a hint for one stage isn't given in the other" {
   expect session.say("play till\nhint") == "There's no hint for this one."
   expect session.say("clerk1 clerk2 clerk1 clerk2\nhint") == "Take turns."
 }
+
+test "threads that are too wide to go side by side go one above the other" {
+  wide = till.replace("write cash = r + 5", "if r > 0: write cash = r + 100").replace("30", "220")
+  offered = with_file(wide.replace("cash", "cash_in_till"))
+  var session = new(offered)
+  expect session.say("play till").contains("""
+      clerk1 (r = 0)
+    > 1  r = read cash_in_till
+      2  if r > 0: write cash_in_till = r + 100
+
+      clerk2 (r = 0)
+    > 1  r = read cash_in_till
+    """)
+  for line in session.say("show").lines() { expect line.size <= 80 }
+  expect session.say("step clerk1 clerk2 clerk1 clerk2")
+    .contains("PROMISE BROKEN: cash_in_till is 120, and should be 220.")
+}

@@ -5,7 +5,8 @@ import ./program { Instruction, Program, Promise, Source, Sync, ThreadId, max_th
 import ./run { Run }
 import ./search { Verdict, max_budget }
 
-const threads_per_row = 3
+const board_width = 80
+const max_threads_per_row = 3
 
 pub fn promises(program: Program) -> Text {
   program.promises.map(promise => promise_line(program, promise)).join("\n")
@@ -34,13 +35,22 @@ fn promised_terms(program: Program, promise: Promise) -> Text {
 
 // The threads side by side, then what they share, and then who can run.
 pub fn board(program: Program, state: State) -> Text {
-  var rows = List<Text>()
-  for first in 0..program.threads.size by threads_per_row {
-    count = min(threads_per_row, program.threads.size - first)
-    rows.push(side_by_side(List.filled_by(count, at => listing(program, state, first + at))))
+  columns = List.filled_by(program.threads.size, id => listing(program, state, id))
+  threads = fitted(max_threads_per_row, per_row => {
+    columns.chunks(per_row).map(row => side_by_side(row)).join("\n")
+  })
+
+  ([threads] + status(program, state)).join("\n")
+}
+
+// Lays things out with as many in each row as will fit on the board, up to `most`.
+fn fitted(most: Size, layout: fn(Size) -> Text) -> Text {
+  for per_row in reverse 2..=most {
+    text = layout(per_row)
+    if text.lines().all(line => line.size <= board_width) { return text }
   }
 
-  (rows + [status(program, state).join("\n")]).join("\n")
+  layout(1)
 }
 
 fn side_by_side(columns: [List<Text>]) -> Text {
@@ -108,23 +118,22 @@ fn status(program: Program, state: State) -> List<Text> {
   }
 
   [
-    labeled("Variables:", comma_lines(values, 4)),
-    labeled("Locks:", comma_lines(locks, 3)),
-    labeled("Semaphores:", comma_lines(semaphores, 4)),
-    labeled("Blocked:", blocked),
-    labeled("Can run:", comma_lines(ready, max_threads)),
+    labeled("Variables:", values, 4),
+    labeled("Locks:", locks, 3),
+    labeled("Semaphores:", semaphores, 4),
+    labeled("Blocked:", blocked, 1),
+    labeled("Can run:", ready, max_threads),
   ].filter(line => not line.is_empty())
 }
 
 const label_width = 12
 
-fn comma_lines(items: [Text], per_line: Size) -> List<Text> {
-  items.chunks(per_line).map(chunk => chunk.join(", "))
-}
-
-fn labeled(label: Str, lines: [Text]) -> Text {
-  if lines.is_empty() { return "" }
-  label.pad_end(label_width) + lines.join("\n" + " ".repeat(label_width))
+fn labeled(label: Str, items: [Text], max_per_line: Size) -> Text {
+  if items.is_empty() { return "" }
+  fitted(max_per_line, per_line => {
+    lines = items.chunks(per_line).map(chunk => chunk.join(", "))
+    label.pad_end(label_width) + lines.join("\n" + " ".repeat(label_width))
+  })
 }
 
 pub fn obstacle(program: Program, id: ThreadId, reason: Obstacle) -> Text {

@@ -1,4 +1,5 @@
-import ./program { Semaphore }
+import arrays
+import ./program { Semaphore, Variable, thread }
 import ./puzzles
 
 fn program_of(name: Str) -> Program {
@@ -82,4 +83,46 @@ test "every puzzle fits an 80-column terminal" {
   for text in [prose, promises(program), board(program, machine.start(program))] {
     for line in text.lines() { expect line.size < 80 }
   }
+}
+
+type NameSize = Int where 1 <= it <= 12
+type Code = List<Instruction> where 1 <= it.size <= 3
+type Holder = u8 where it < max_threads
+
+test "a board fits in 80 columns and leaves nothing out, however long the names and values" (
+  sizes: [NameSize; 4],
+  code: [Code; 5],
+  registers: [i16; 5],
+  values: [i16; 4],
+  holders: [Holder?; 8],
+) {
+  program = Program {
+    threads: List.filled_by(5, id => thread("{id}".pad_start(sizes[0], 't'), code[id])),
+    variables: List.filled_by(4, id => Variable { name: "{id}".pad_start(sizes[1], 'v') }),
+    locks: List.filled_by(8, id => "{id}".pad_start(sizes[2], 'l')),
+    semaphores: List.filled_by(2, id => Semaphore { name: "{id}".pad_start(sizes[3], 's') }),
+    promises: [],
+  }
+
+  state = State {
+    registers,
+    values,
+    holders: arrays.map(holders, holder => holder.map(id => u8(id))),
+  }
+
+  shown = board(program, state)
+  for line in shown.lines() { expect line.size <= 80 }
+  for id in 0..5 {
+    for cell in listing(program, state, id) { expect shown.contains(cell) }
+  }
+
+  for id, variable in program.variables { expect shown.contains(" {variable.name} = {values[id]}") }
+  for lock in program.locks { expect shown.contains(" {lock} (") }
+}
+
+test "a row may take all 80 columns, and what's wider has fewer in each row" {
+  items = ["a".repeat(33), "b".repeat(33)]
+  expect labeled("Locks:", items, 3) == "Locks:      {items[0]}, {items[1]}"
+  expect labeled("Locks:", [items[0], items[1] + "b"], 3)
+    == "Locks:      {items[0]}\n            {items[1]}b"
 }
