@@ -1,6 +1,7 @@
 // These tests run the real main on a simulated network and clock.
 import tasks
-import server/scenarios { checkpoint, send_sigterm, wait, write_bytes }
+import server/scenarios { checkpoint, run_command, send_sigterm, wait, write_bytes }
+import ./samples { sloppy, till, with_lines }
 
 fn with_server(scenario: fn()) {
   scenarios.run(main, settings: ["--listen", "127.0.0.1:8090"], scenario)
@@ -67,5 +68,47 @@ test "students who play at once each get a verdict on their own repair" with sce
     expect replies.map(reply => reply.contains("> CORRECT")) == [false, true, false]
     expect replies.map(reply => reply.contains("BAD UNLOCK")) == [false, false, true]
     expect receive("latecomer").ends_with("counter/break> ")
+  })
+}
+
+test "students who share a teacher's puzzles each have their own progress" with scenarios {
+  settings = ["--listen", "127.0.0.1:8090", "--puzzles", "class.txt"]
+  scenarios.run(main, settings: settings, files: [("class.txt", "{till}\n{sloppy}")], () => {
+    repairs = ["", "add ann 2 unlock key\n"]
+    replies = simulate(only: [], () => tasks.map_index(2, i => {
+      expect receive("student-{i}").contains("Puzzle 1 of 10: The lost update\n")
+      send("student-{i}", "play 10\na\n{repairs[i]}defend\n")
+    }))
+
+    expect replies.map(reply => reply.contains("> BROKEN")) == [true, false]
+    expect replies.map(reply => reply.contains("> CORRECT")) == [false, true]
+    _ = receive("latecomer")
+    expect send("latecomer", "play sloppy\n").ends_with("sloppy/break> ")
+  })
+}
+
+// What the server prints when it refuses a file. It mustn't have said that it's listening.
+fn refusal(file: Str) -> Text {
+  result = run_command("--listen 127.0.0.1:8090 --puzzles {file}")
+  expect result.exit_code == 1 and result.stdout == ""
+  result.stderr
+}
+
+test "a file that's bad or unreadable is refused, and the server doesn't listen" with scenarios {
+  scenarios.run(main, autostart: false, () => {
+    scenarios.write_file("typo.txt", with_lines(till, [(13, "r = read money")]))
+    expect refusal("typo.txt") == "typo.txt, line 13: This puzzle has no variable called 'money'.\n"
+
+    scenarios.write_file("half.txt", with_lines(till, [(17, ""), (20, "")]))
+    expect refusal("half.txt") == """
+      half.txt, line 1: A schedule breaks the answer.
+      PROMISE BROKEN: cash is 25, and should be 30.
+      A shortest schedule: step clerk1 clerk1 clerk2 clerk1 clerk1 clerk2
+
+      """
+
+    scenarios.write_file("binary.txt", concat([till, "\n# ", [0xff]]))
+    expect refusal("binary.txt").contains("UTF-8")
+    expect refusal("missing.txt").contains("no such file")
   })
 }

@@ -3,22 +3,25 @@ import net
 import tasks
 import server/listener
 import ./command
+import ./puzzles { Puzzle }
 import ./session
 
 const max_line_size = 4096
 
-pub const options: listener.Options = listener.Options {
-  idle_timeout: 1h,  // Students stop to think.
-  shutdown_timeout: 4s,
-  files_per_connection: 0,
-  memory_per_connection: 128 << 10,
+pub fn options(offered: [Puzzle]) -> listener.Options {
+  listener.Options {
+    idle_timeout: 1h,  // Students stop to think.
+    shutdown_timeout: 4s,
+    files_per_connection: 0,
+    memory_per_connection: offered.size * (16 << 10),  // A student has a game for each puzzle.
 
-  // The largest search needs about 20 MB, but only a few run at a time.
-  limits: tasks.Limits { cpu: :per_slice(10s), memory: 64 << 20 },
+    // The largest search needs about 20 MB, but only a few run at a time.
+    limits: tasks.Limits { cpu: :per_slice(10s), memory: 64 << 20 },
+  }
 }
 
-pub fn handle_connection(edit connection: listener.Connection) {
-  var student = session.new()
+pub fn handle_connection(edit connection: listener.Connection, offered: [Puzzle]) {
+  var student = session.new(offered)
   var reply = student.greeting()
   loop {
     connection.send("{reply}\n\n{student.prompt()}")
