@@ -36,13 +36,26 @@ pub fn PlainGame.check(edit self, line: Str, reply: Str) {
   }
 
   if shows_board { @expect_shown(@world(@schedule), reply) }
-  if words[0] != "defend" { expect reply.contains("\nVariables:") == shows_board }
+  if words[0] != "defend" {
+    expect reply.contains(" (r = ") == shows_board
+    expect reply.contains("\nVariables:") == (shows_board and not @program.variables.is_empty())
+  }
+
+  if @program.promises.is_empty() { expect not reply.lower_ascii().contains("promise") }
 }
 
 fn number(word: Str) -> Int { word.to_int() else panic("the tests type whole numbers") }
 
-fn PlainGame.thread_id(self, word: Str) -> ThreadId {
-  @program.threads.find_where(thread => thread.name.starts_with(word)) else panic("no such thread")
+fn PlainGame.thread_id(self, word: Str) -> ThreadId? {
+  for id, thread in @program.threads {
+    others = @program.threads.filter(other => other.name != thread.name)
+    is_own_letter = word.size == 1
+      and thread.name.starts_with(word)
+      and not others.any(other => other.name.starts_with(word))
+    if thread.name == word or is_own_letter { return id }
+  }
+
+  none
 }
 
 fn PlainGame.world(self, schedule: [ThreadId]) -> World {
@@ -51,9 +64,13 @@ fn PlainGame.world(self, schedule: [ThreadId]) -> World {
 
 // Returns whether any step was taken.
 fn PlainGame.step(edit self, names: [Text], reply: Str) -> Bool {
+  ids = names.filter_map(name => @thread_id(name))
+  expect reply.starts_with("There's no such thread.") == (ids.size < names.size)
+  if ids.size < names.size { return false }
+
   var taken = 0
-  for name in names {
-    longer = @schedule + [@thread_id(name)]
+  for id in ids {
+    longer = @schedule + [id]
     world = plain.replayed(@program, longer) else break
     if plain.failure(@program, world) is not none { @is_broken = true }
     @schedule = longer
@@ -69,7 +86,7 @@ fn PlainGame.repair(edit self, words: [Text]) -> Bool {
   if words == ["clear"] {
     @program = @original
   } else {
-    id = @thread_id(words[1])
+    id = @thread_id(words[1]) else return false
     lines = @edited(@program.threads[id].lines, words) else return false
     if lines.size > 40 { return false }
     @program.threads[id].lines = lines
@@ -109,7 +126,7 @@ fn PlainGame.defend(edit self, budget: Int, reply: Str) {
   census = plain.census(@program, budget)
   if reply.starts_with("BROKEN: ") {
     (_, names) = reply.cut_text("See for yourself: step ")
-    schedule = (names else "").words().map(name => @thread_id(name))
+    schedule = (names else "").words().map(name => @thread_id(name) else panic("no such thread"))
     expect schedule.size == census.shortest_failure
     expect plain.failure(@program, @world(schedule)) is not none
     @expect_shown(@world(schedule), reply)
@@ -131,7 +148,7 @@ fn field(reply: Str, label: Str) -> Str? {
 fn PlainGame.expect_shown(self, world: World, reply: Str) {
   var values = List<Text>(), ready = List<Text>()
   for id, variable in @program.variables { values.push("{variable.name} = {world.values[id]}") }
-  expect field(reply, "Variables:") == values.join(", ")
+  expect (field(reply, "Variables:") else "") == values.join(", ")
 
   for id, semaphore in @program.semaphores {
     expect reply.contains(" {semaphore.name} = {world.permits[id]}")
@@ -150,7 +167,9 @@ fn PlainGame.expect_shown(self, world: World, reply: Str) {
   }
 
   expect (field(reply, "Can run:") else "") == ready.join(", ")
-  expect reply.contains("The promise held") == (failure is none and ready.is_empty())
+  is_kind = failure is none and ready.is_empty()
+  expect reply.contains("The promise held") == (is_kind and not @program.promises.is_empty())
+  expect reply.contains("Nothing failed") == (is_kind and @program.promises.is_empty())
   expect reply.contains("DEADLOCK: ") == (failure is some(:deadlock))
   expect reply.contains("PROMISE BROKEN: ") == (failure is some(:broken_promise))
   expect reply.contains("BAD UNLOCK: ") == (failure is some(:bad_unlock))

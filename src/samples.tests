@@ -55,3 +55,37 @@ pub fn crowd(reads: Size) -> Text {
   for name in ["bob", "cy", "dee", "eve"] { file += "thread: {name}\n" + "r = read x\n".repeat(9) }
   file
 }
+
+// Most of these come with their own answer, so that many random puzzles are accepted.
+table Piece    | lines: Str                    | gain: Int {
+  guarded_race | "+ lock m; r = read x; write x = r + 1; + unlock m" | 1
+  race         | "r = read x; write x = r + 1" | 1
+  no_unlock    | "lock m; + unlock m"          | 0
+  no_lock      | "+ lock m; unlock m"          | 0
+  no_signal    | "+ signal s; wait s"          | 0
+  signal       | "signal s"                    | 0
+  look         | "r = read x"                  | 0
+}
+
+type Pieces = List<Piece> where 1 <= it.size <= 2
+type Threads = List<Pieces> where 2 <= it.size <= 4
+
+// A random puzzle that reads well. Its threads' names have clashing first letters.
+pub data Sketch { threads: Threads, has_promise: Bool }
+
+pub fn Sketch.file(self) -> Text {
+  var file = "puzzle: sketch\ntitle: A sketch\nvariable: x = 0\nlock: m\nsemaphore: s = 0\n"
+  total = @threads.sum(pieces => pieces.sum(piece => piece.gain))
+  if @has_promise { file += "promise: at the end, x is {total}\n" }
+  for id, pieces in @threads {
+    file += "thread: {["ann", "bob", "a", "bea"][id]}\n"
+    for piece in pieces { file += piece.lines.replace("; ", "\n") + "\n" }
+  }
+
+  file
+}
+
+// The same file with no answer.
+pub fn unmarked(file: Str) -> Text {
+  file.lines().filter(line => not line.starts_with("+")).join("\n")
+}

@@ -1,6 +1,8 @@
 import tasks
 import ./plain_game { PlainGame }
-import ./samples { crowd, ordered_till, sloppy, till, with_lines }
+import ./puzzle_file
+import ./samples { Sketch, crowd, ordered_till, sloppy, till, unmarked, with_lines }
+import ./search
 import ./trial
 
 // Sends each line in turn, and returns the last reply.
@@ -620,4 +622,41 @@ test "threads that are too wide to go side by side go one above the other" {
   for line in session.say("show").lines() { expect line.size <= 80 }
   expect session.say("step clerk1 clerk2 clerk1 clerk2")
     .contains("PROMISE BROKEN: cash_in_till is 120, and should be 220.")
+}
+
+// What a student types to add a file's marked lines.
+fn typed_answer(file: Str) -> List<Text> {
+  var edits = List<Text>(), thread = "", number = 0
+  for line in file.lines() {
+    number += 1
+    if line.strip_prefix("thread: ") is some(name) {
+      thread = name
+      number = 0
+    }
+
+    if line.strip_prefix("+ ") is some(sync) { edits.push("add {thread} {number} {sync}") }
+  }
+
+  edits
+}
+
+test "a random puzzle that's accepted can be won, in a dialogue that agrees with the plain model" (
+  sketch: Sketch,
+  moves: List<Move>,
+) {
+  file = sketch.file()
+  offered = trial.load(file) catch _ { return }  // trial.tests checks the refusals.
+  program = puzzle_file.parse(unmarked(file))[0].puzzle.program
+  :broken(attack, _) = search.search(program, search.max_budget) else panic("it can't be broken")
+
+  lines: List<Text> = ["step a", "step b", "restart"]
+    + ["step " + attack.map(id => program.threads[id].name).join(" ")]
+    + moves.map(move => typed(program, move))
+    + ["defend 300", "clear"]
+    + typed_answer(file)
+    + ["defend 200000"]
+
+  var session = new(offered), model = PlainGame(program)
+  for line in lines { model.check(line, session.say(line)) }
+  expect model.is_defended and session.game().stage is :defended
 }

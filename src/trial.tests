@@ -1,4 +1,5 @@
-import ./samples { crowd, ordered_till, sloppy, till, with_lines }
+import ./plain
+import ./samples { Sketch, crowd, ordered_till, sloppy, till, unmarked, with_lines }
 
 fn outcome(text: Str) -> Text {
   _ = load(text) catch problem { return "{problem.line_number}: {problem.reason}" }
@@ -69,4 +70,21 @@ test "a search may use 200,000 states, and one that needs more is named" {
   expect outcome(crowd(18)) == "1: UNFINISHED: the search of the answer needs over 200,000 states."
   expect outcome(crowd(38))
     == "1: UNFINISHED: the search for a schedule that breaks the puzzle needs over 200,000 states."
+}
+
+test "a random puzzle is accepted or refused as the plain model says" (sketch: Sketch) {
+  file = sketch.file()
+  puzzle = plain.census(puzzle_file.parse(unmarked(file))[0].puzzle.program, max_budget)
+  answer = plain.census(puzzle_file.parse(file)[0].puzzle.program, max_budget)
+  reply = outcome(file)
+  if puzzle.shortest_failure == 0 {
+    expect reply.starts_with("1: This puzzle fails before anyone takes a step.")
+  } else if puzzle.shortest_failure is none {
+    expect reply.starts_with("1: No schedule breaks this puzzle")
+  } else if answer.shortest_failure is some(steps) {
+    expect reply.starts_with("1: A schedule breaks the answer.")
+    expect (reply.cut_text(": step ").1 else "").words().count() == steps
+  } else {
+    expect reply == "accepted"
+  }
 }
