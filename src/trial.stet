@@ -1,28 +1,70 @@
 // Tries a teacher's puzzles, so that students are offered only those that they can win. The
 // teacher's answer goes no further than this.
+import ./machine { is_healthy, replayed, start }
 import ./program { Program, Thread, ThreadId }
 import ./puzzle_file { Draft, Problem }
 import ./puzzles { Puzzle }
+import ./repair { is_repair_of }
 import ./run { Run }
-import ./search { Verdict, max_budget }
+import ./search { has_more_states_than, is_unbreakable, max_budget }
 import ./view
+
+// The program starts out healthy, and then some legal schedule leads it to a failure.
+spec fn is_breakable_by_stepping(program: Program) -> Bool {
+  is_healthy(program, start(program)) and not is_unbreakable(program)
+}
+
+// The answer only adds to the program, and the largest budget is enough to call it correct.
+spec fn is_won_by(program: Program, answer: Program) -> Bool {
+  is_repair_of(answer, program)
+    and is_unbreakable(answer)
+    and search.search(answer, max_budget) is :correct(_)
+}
+
+spec fn has_no_added_line(program: Program) -> Bool {
+  every thread in program.threads {
+    every line in thread.lines { line is :given(_) }
+  }
+}
 
 // The puzzles in a teacher's file, as students get them. None is tried until all have been read.
 pub fn load(text: Str) -> List<Puzzle> fails Problem {
+  claim if succeeds {
+    every puzzle in result {
+      has_no_added_line(puzzle.program)
+        and is_breakable_by_stepping(puzzle.program)
+        and any answer: Program { is_won_by(puzzle.program, answer) }
+    }
+  }
+
   puzzle_file.parse(text).map(draft => accepted(draft))
 }
 
 fn accepted(draft: Draft) -> Puzzle fails Problem {
-  answer = draft.puzzle.program
-  program = without_answer(answer)
-  if refusal(program, answer) is some(reason) {
+  claim if succeeds {
+    has_no_added_line(result.program)
+      and is_breakable_by_stepping(result.program)
+      and is_won_by(result.program, draft.puzzle.program)
+  }
+
+  claim if succeeds { result == offered(draft) }
+  claim if fails problem { problem.line_number == draft.line_number }
+
+  puzzle = offered(draft)
+  if refusal(puzzle.program, draft.puzzle.program) is some(reason) {
     fail Problem { line_number: draft.line_number, reason }
   }
 
-  Puzzle { ..draft.puzzle, program }
+  puzzle
+}
+
+fn offered(draft: Draft) -> Puzzle {
+  Puzzle { ..draft.puzzle, program: without_answer(draft.puzzle.program) }
 }
 
 fn without_answer(answer: Program) -> Program {
+  claim has_no_added_line(result) and is_repair_of(answer, result)
+
   threads = answer.threads.map(thread => {
     Thread { name: thread.name, lines: thread.lines.filter(line => line is :given(_)) }
   })
@@ -32,6 +74,22 @@ fn without_answer(answer: Program) -> Program {
 
 // Why a student couldn't win this program, or none if the answer shows that they can.
 fn refusal(program: Program, answer: Program) -> Text? {
+  claim if result is none {
+    is_breakable_by_stepping(program)
+      and is_unbreakable(answer)
+      and search.search(answer, max_budget) is :correct(_)
+  }
+
+  // A puzzle is refused only for cause.
+  claim if result is not none {
+    not is_breakable_by_stepping(program)
+      or not is_unbreakable(answer)
+      or has_more_states_than(program, max_budget)
+      or has_more_states_than(answer, max_budget)
+  }
+
+  // The search has looked at the start, which is where the empty schedule leads.
+  prove replayed(program, []) == start(program)
   match search.search(program, max_budget) {
     :broken(schedule, kind) => if schedule.is_empty() {
       failure = view.failure(program, Run(program).state, kind)
@@ -58,4 +116,12 @@ fn unfinished(search_name: Str) -> Text {
 fn shortest(program: Program, schedule: [ThreadId]) -> Text {
   if schedule.is_empty() { return "The shortest schedule is empty." }
   "A shortest schedule: step {schedule.map(id => program.threads[id].name).join(" ")}"
+}
+
+// Two teachers who wrote the same puzzle, with different answers, give students the very same
+// thing.
+pub proof fn answer_is_hidden(first: Draft, second: Draft) {
+  require Puzzle { ..first.puzzle, program: second.puzzle.program } == second.puzzle
+  require is_repair_of(first.puzzle.program, second.puzzle.program)
+  claim offered(first) == offered(second)
 }
