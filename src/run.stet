@@ -1,4 +1,5 @@
 // A program partway through a schedule.
+import ./bounds
 import ./machine { Failure, Obstacle, State, is_healthy, is_runnable, is_stopped_by, replayed }
 import ./program { Program, ThreadId }
 
@@ -40,6 +41,10 @@ pub fn Run.step(edit self, thread: ThreadId) fails StepRefusal {
   claim if fails :cannot_run(reason) { is_stopped_by(@program, @state, thread, reason) }
   claim if fails :already_failed { not is_healthy(@program, @state) }
 
+  // Whatever the program and the steps so far, this one can't overflow a value.
+  claim never panics
+
+  proof bounds.reachable_is_bounded(@program, @schedule)
   @state = machine.step(@program, @state, thread) else {
     if machine.obstacle(@program, @state, thread) is some(reason) {
       fail StepRefusal.cannot_run(reason)
