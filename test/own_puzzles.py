@@ -1,0 +1,119 @@
+#!/usr/bin/env python3
+"""Runs the built server on the largest file of puzzles, and plays those that go to the limits."""
+import os
+import re
+import socket
+import subprocess
+import time
+
+PORT = int(os.environ["PORT"])
+THREADS = [f"long_thread{n}" for n in range(5)]
+VARIABLES = [f"long_number{n}" for n in range(4)]
+LOCKS = [f"longest_key{n}" for n in range(8)]
+SEMAPHORES = [f"long_signal{n}" for n in range(2)]
+
+
+def puzzle(name, promise, threads):
+    """Has as many of everything as a puzzle may, all with the longest names."""
+    lines = [f"puzzle: {name}", f"title: {name}"]
+    lines += [f"variable: {variable} = 300" for variable in VARIABLES]
+    lines += [f"lock: {lock}" for lock in LOCKS]
+    lines += [f"semaphore: {semaphore} = 50" for semaphore in SEMAPHORES]
+    lines += [f"promise: {promise}"] * 4
+    for thread, code in zip(THREADS, threads):
+        lines += [f"thread: {thread}"] + code
+    return "\n".join(lines) + "\n"
+
+
+def climb():
+    """Every thread adds 300 as often as it can. The first also keeps a lock, which is the bug."""
+    add = [f"r = read {VARIABLES[0]}", f"if r > 0: write {VARIABLES[0]} = r + 300"]
+    careless = [f"lock {LOCKS[0]}"] + add * 2 + [f"+ unlock {LOCKS[0]}"]
+    careful = [f"lock {LOCKS[0]}"] + add * 19 + [f"unlock {LOCKS[0]}"]
+    return puzzle("climb", f"always, {VARIABLES[0]} is at least 300", [careless] + [careful] * 4)
+
+
+def late():
+    """Its answer is broken only by a schedule of all 200 lines."""
+    padding = [f"+ signal {SEMAPHORES[0]}"] * 37
+    code = [f"+ lock {LOCKS[0]}", *padding, f"r = read {VARIABLES[0]}", f"+ unlock {LOCKS[0]}"]
+    return puzzle("late", f"at the end, {' + '.join(VARIABLES)} is 0", [code] * 5)
+
+
+def crowd(name):
+    """Its answer has exactly 200,000 states."""
+    read = f"r = read {VARIABLES[0]}"
+    first = [read] * 17 + [f"lock {LOCKS[0]}", f"+ unlock {LOCKS[0]}"]
+    return puzzle(name, f"always, {VARIABLES[0]} is 300", [first] + [[read] * 9] * 4)
+
+
+def start(text):
+    with open("puzzles.txt", "w") as file:
+        file.write(text)
+    return subprocess.Popen(
+        [os.environ["PROGRAM"], "--listen", f"127.0.0.1:{PORT}", "--puzzles", "puzzles.txt"],
+        stdout=subprocess.PIPE,
+        stderr=subprocess.PIPE,
+    )
+
+
+class Student:
+    def __init__(self):
+        self.socket = socket.create_connection(("127.0.0.1", PORT), timeout=100)
+        self.receive()
+
+    def receive(self):
+        reply = bytearray()
+        while not reply.endswith((b"/break> ", b"/repair> ")):
+            chunk = self.socket.recv(1 << 20)
+            assert chunk, f"the server hung up after {reply[-200:]!r}"
+            reply += chunk
+        return reply.decode()
+
+    def say(self, *lines):
+        for line in lines:
+            self.socket.sendall(line.encode() + b"\n")
+            reply = self.receive()
+        return reply
+
+
+def check_longest_refusal():
+    server = start(late())
+    try:
+        output, errors = server.communicate(timeout=100)
+    finally:
+        server.kill()
+    assert (server.returncode, output) == (1, b""), errors
+    assert errors.startswith(b"puzzles.txt, line 1: A schedule breaks the answer.\n"), errors
+    assert len(re.search(rb"step (.*)", errors).group(1).split()) == 200, errors
+
+
+def check_largest_value(student):
+    assert "LOCK LEFT HELD" in student.say("play climb", "step" + f" {THREADS[0]}" * 5)
+    student.say(f"add {THREADS[0]} 6 unlock {LOCKS[0]}")
+    steps = f" {THREADS[0]}" * 6 + "".join(f" {thread}" * 40 for thread in THREADS[1:])
+    assert f"{VARIABLES[0]} = 23700" in student.say("step" + steps)
+    board = student.say("undo")
+    assert max(len(line) for line in board.splitlines()) <= 80, board
+    assert student.say("defend 200000").startswith("CORRECT")
+
+
+def check_largest_search(student):
+    assert "Puzzle 58 of 58" in student.say("play 58")
+    student.say("step" + f" {THREADS[0]}" * 18, f"add {THREADS[0]} 19 unlock {LOCKS[0]}")
+    assert student.say("defend 200000").startswith("CORRECT: I checked all 200,000 reachable")
+
+
+check_longest_refusal()
+began = time.monotonic()
+server = start(climb() + "".join(crowd(f"crowd{n}") for n in range(49)))
+try:
+    assert server.stdout.readline().startswith(b"listening on"), server.stderr.read()
+    print(f"50 puzzles were tried in {time.monotonic() - began:.2f} s")
+    student = Student()
+    check_largest_value(student)
+    check_largest_search(student)
+    server.terminate()
+    assert server.wait(10) == 0
+finally:
+    server.kill()
