@@ -9,6 +9,13 @@ import ./session
 const max_line_size = 4096
 
 pub fn options(offered: [Puzzle]) -> listener.Options {
+  // A teacher's text may be of any length, and it's copied a few times on its way into a reply.
+  text_size = offered.sum(puzzle => {
+    [puzzle.title, puzzle.story, puzzle.attack_hint, puzzle.repair_hint, puzzle.lesson].sum(
+      text => text.size
+    )
+  })
+
   listener.Options {
     idle_timeout: 1h,  // Students stop to think.
     shutdown_timeout: 4s,
@@ -16,7 +23,7 @@ pub fn options(offered: [Puzzle]) -> listener.Options {
     memory_per_connection: offered.size * (16 << 10),  // A student has a game for each puzzle.
 
     // The largest search needs about 20 MB, but only a few run at a time.
-    limits: tasks.Limits { cpu: :per_slice(10s), memory: 64 << 20 },
+    limits: tasks.Limits { cpu: :per_slice(10s), memory: (64 << 20) + 8 * text_size },
   }
 }
 

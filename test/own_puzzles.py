@@ -11,6 +11,8 @@ THREADS = [f"long_thread{n}" for n in range(5)]
 VARIABLES = [f"long_number{n}" for n in range(4)]
 LOCKS = [f"longest_key{n}" for n in range(8)]
 SEMAPHORES = [f"long_signal{n}" for n in range(2)]
+LESSON = "Unlock what you lock. " * 50 + "Always."
+LESSON_LINES = 64_000
 
 
 def puzzle(name, promise, threads):
@@ -104,15 +106,24 @@ def check_largest_search(student):
     assert student.say("defend 200000").startswith("CORRECT: I checked all 200,000 reachable")
 
 
+def check_long_lesson(student):
+    """The format has no limit on text, and a repair mustn't cost a student their connection."""
+    student.say("play wordy", "step" + f" {THREADS[0]}" * 18)
+    student.say(f"add {THREADS[0]} 19 unlock {LOCKS[0]}")
+    assert student.say("defend 200000").count(LESSON) == LESSON_LINES
+
+
 check_longest_refusal()
 began = time.monotonic()
-server = start(climb() + "".join(crowd(f"crowd{n}") for n in range(49)))
+wordy = crowd("wordy").replace("title:", f"lesson: {LESSON}\n" * LESSON_LINES + "title:")
+server = start(climb() + wordy + "".join(crowd(f"crowd{n}") for n in range(48)))
 try:
     assert server.stdout.readline().startswith(b"listening on"), server.stderr.read()
     print(f"50 puzzles were tried in {time.monotonic() - began:.2f} s")
     student = Student()
     check_largest_value(student)
     check_largest_search(student)
+    check_long_lesson(student)
     server.terminate()
     assert server.wait(10) == 0
 finally:
