@@ -1,6 +1,6 @@
 # Play the Unkind Scheduler
 
-A TCP dialogue that teaches race conditions by having students cause them. You're shown a few short threads and a promise, and you choose which thread runs next until the promise breaks or the threads deadlock. That unlocks repair mode, where you insert locks and semaphores. Then the server takes over as the scheduler, and tries to break your version. That version also fails if a thread unlocks a lock that it doesn't hold, or finishes while it holds one. There are eight puzzles, from a lost update to the dining philosophers.
+A TCP dialogue that teaches race conditions by having students cause them. You're shown a few short threads and a promise, and you choose which thread runs next until the promise breaks or the threads deadlock. That unlocks repair mode, where you insert locks and semaphores. Then the server takes over as the scheduler, and tries to break your version. That version also fails if a thread unlocks a lock that it doesn't hold, or finishes while it holds one. There are eight puzzles, from a lost update to the dining philosophers, and a teacher can add their own.
 
 ## Running it
 
@@ -23,6 +23,68 @@ Commands are lines of text. Every reply ends with a prompt, such as `counter/bre
 
 **For teachers:** all searches share one queue, with no quota, so anyone who can connect can slow the class's searches. Listen on an address that only your class can reach.
 
+## Setting your own puzzles
+Put 1 to 50 puzzles in a text file, and they follow the eight, numbered from 9:
+
+    tmp/main --listen 127.0.0.1:9000 --puzzles class.txt
+
+This is a whole file. Students play it with `play till` or `play 9`.
+
+    puzzle: till
+    title: Two clerks, one till
+    story: Each clerk adds 5.
+    attack hint: Let both look first.
+    repair hint: Take turns.
+    lesson: Guard read and write together.
+    variable: cash = 20
+    lock: m
+    semaphore: ready = 0
+    promise: at the end, cash is 30
+    thread: clerk1
+      + lock m
+      r = read cash
+      write cash = r + 5
+      + unlock m
+    thread: clerk2
+      + lock m
+      r = read cash
+      write cash = r + 5
+      + unlock m
+
+The lines marked `+` are your answer, which shows the server that the puzzle can be won. They may only lock, unlock, wait or signal. Students get the puzzle without them, and any correct repair wins. Indentation, blank lines, lines that begin with `#` and Windows line ends are ignored.
+
+Between `puzzle:` and the first `thread:`, these headings come in any order. Only the title is required.
+
+| Heading | How many | What it gives |
+|-|-|-|
+| `title: TEXT` | 1 | The puzzle's title in `list` |
+| `story: TEXT` | any | A line of the story above the board |
+| `attack hint: TEXT`, `repair hint: TEXT` | any | A line of what `hint` says before the puzzle is broken, and after |
+| `lesson: TEXT` | any | A line of what's shown for a correct repair |
+| `variable: NAME = N` | up to 4 | A shared variable and its starting value |
+| `lock: NAME` | up to 8 | A lock, for the threads or for a repair |
+| `semaphore: NAME = N` | up to 2 | A semaphore and its starting permits, from 0 to 50 |
+| `promise: always, a + b is at most N` | up to 4 | `always,` or `at the end,`, then one to four variables joined by `+`, then `is N`, `is at most N` or `is at least N` |
+
+Then come two to five threads. Each has at least one unmarked line, and at most 40 in all.
+
+| Line | What it does |
+|-|-|
+| `r = read x` | Copies x into the thread's register, r |
+| `write x = 7`, `write x = r`, `write x = r + 7`, `write x = r - 7` | Stores a value in x |
+| `if r > 0: write x = r - 1` | Does any of those writes, but only if r is above 0 |
+| `wait until x is 7` | Blocks until x has that value |
+| `lock m`, `unlock m` | Takes a lock, or lets it go |
+| `wait s`, `signal s` | Takes one of a semaphore's permits, or adds one |
+
+Numbers run from -300 to 300. A name is up to 12 lower-case letters, digits and underscores, and begins with a letter. No two puzzles share one, the eight included, nor do two things within a puzzle. A thread can't be called `free`, or have a command's name. Students can type just a thread's first letter if no other thread begins with it.
+
+If it can't accept the file, the server prints the first problem on standard error, and exits with 1 without listening:
+
+    class.txt, line 13: This puzzle has no variable called 'money'.
+
+Once the whole file reads well, each puzzle is tried in order. It's refused, at its `puzzle:` line, if it fails before anyone takes a step, if no schedule breaks it, or if a schedule breaks your answer. In that last case you're given the failure and a shortest schedule, whose steps include the marked lines. It's refused as `UNFINISHED` if either search needs over 200,000 states, and fewer lines or threads will help.
+
 ## What's proved
 These hold for any program, and not just the eight puzzles.
 
@@ -32,6 +94,7 @@ These hold for any program, and not just the eight puzzles.
 - A step does exactly what its read, write, wait, signal, lock or unlock says, and changes nothing else. An unlock is bad exactly when its thread doesn't hold the lock, and that thread is the one recorded.
 - A state is called a failure exactly when it follows a bad unlock, breaks a promise, has a finished thread that holds a lock, or is a deadlock. The first of those that applies is the one that's found.
 - A lock can be left held only by the thread that has just run its last line. The locks that are found for a thread are exactly those that it holds, in the program's order.
+- No step of a run overflows a value, or panics in any other way, whatever the repair and the steps before it.
 - Undo takes back just the last step, and restart takes back all of them. Neither changes the repair or the student's progress.
 
 **The server's search**
@@ -48,25 +111,37 @@ These hold for any program, and not just the eight puzzles.
 - Once repair is unlocked, an edit is refused exactly when its line isn't there, it would remove one of the puzzle's own, or the thread would get too long. A refused edit changes nothing.
 - No command changes any puzzle but the current one, and only `play` switches puzzles. Only `add`, `wrap`, `remove` and `clear` can change a repair or take back progress.
 
+**A teacher's puzzles**
+- An accepted puzzle hasn't failed at its start, and some legal schedule breaks it. Its answer only adds synchronization to it, and a search with the largest budget calls that answer correct.
+- A puzzle that reads well is refused only if it has failed at its start, no schedule breaks it, one breaks its answer, or the puzzle or its answer has over 200,000 states. The refusal has the line number that was read for that puzzle.
+- The puzzle that's offered has no marked line. Two puzzles that, once read, differ only in their marked lines are offered as the very same puzzle.
+
 ### Where the proofs stop
 - They begin once a typed line has been turned into a step, an undo, an edit or a search. They end before the reply is worded, apart from the first word of a verdict.
-- They cover calls that return, and assume that a step does. They don't rule out a panic, which would end that student's connection. Indexes and arithmetic are checked at run time, so a value that went past 16 bits would panic, and not wrap.
+- For a teacher's file, they begin once it has been read into puzzles, and end with the list that's given to the server.
+- They cover calls that return. Outside a run's steps they don't rule out a panic, which would end that student's connection. Indexes and arithmetic are checked at run time, so nothing wraps.
 - They don't say when a search is called off. The server does that if it's shutting down and can't wait.
 - They take a puzzle's promises as given, and don't say that those fit its story.
 
 ## What's only tested
 - Reading commands, looking up names, choosing the right action for each command, and wording replies, including the numbers and the schedule in a verdict, and the names in a `LOCK LEFT HELD` line. Random dialogues on every puzzle are checked against a plain model that shares no logic with the server. For random repairs, the printed counterexample is also pasted back, and has to give the printed failure.
 - That the claims describe the game that was meant. The search is compared with the same plain model, on random programs of up to five threads, with every kind of promise.
-- That each puzzle can be broken, and can be repaired within the largest budget, that its names can't be confused, that its values can't overflow, and that no correct repair lets one go below zero.
+- That each of the eight puzzles can be broken, and can be repaired within the largest budget, that its names can't be confused, and that no correct repair lets one go below zero.
+- Reading a teacher's file, which problem is named first, and how it's worded. Random puzzles are accepted or refused as the plain model says, and each that's accepted is won by typing its attack and its answer. The till's dialogue is the same, byte for byte, under two answers.
+- That boards fit in 80 columns, and that the largest puzzles and a very long lesson don't cost a student their connection (test/own_puzzles.py).
 - That students can't change one another's games, that the server stays responsive while 40 of them run the largest search, and that no reply waits for a search that was pasted after it (test/classroom.py). Searches do wait in line for one another.
 
 ## The files in src/
 | File | What it has |
 |-|-|
 | program, machine | The threads' instructions, and what one step does |
+| bounds | The lemma that no run overflows |
 | search, search_proof | The server's bounded search, and the lemmas for its claims |
 | run, repair, game | A student's schedule, edits and progress on one puzzle |
-| puzzles | The puzzles. To add one, also give it a row in `Solution`, in session.tests |
+| puzzles | The eight puzzles. To add one, also give it a row in `Solution`, in session.tests |
+| puzzle_file, notation | Reading a teacher's file, and the names, promises and lines in it |
+| trial | Trying a teacher's puzzles, and taking out their answers |
 | command, session, view | The dialogue |
 | main, talk | The listener and each connection |
 | plain.tests, plain_game.tests | The plain models of the threads and of the dialogue |
+| samples.tests | Teachers' files for the tests |
