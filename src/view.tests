@@ -1,4 +1,3 @@
-import arrays
 import ./program { Semaphore, Variable, thread }
 import ./puzzles
 
@@ -104,11 +103,8 @@ test "a board fits in 80 columns and leaves nothing out, however long the names 
     promises: [],
   }
 
-  state = State {
-    registers,
-    values,
-    holders: arrays.map(holders, holder => holder.map(id => u8(id))),
-  }
+  var state = State { registers, values }
+  for lock, holder in holders { state.holders[lock] = holder.map(id => u8(id)) }
 
   shown = board(program, state)
   for line in shown.lines() { expect line.size <= 80 }
