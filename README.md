@@ -114,7 +114,7 @@ These hold for any program, and not just the eight puzzles.
 **A teacher's puzzles**
 - An accepted puzzle hasn't failed at its start, and some legal schedule breaks it. Its answer only adds synchronization to it, and a search with the largest budget calls that answer correct.
 - A puzzle that reads well is refused only if it has failed at its start, no schedule breaks it, one breaks its answer, or the puzzle or its answer has over 200,000 states. The refusal has the line number that was read for that puzzle.
-- The puzzle that's offered has no marked line. Two puzzles that, once read, differ only in their marked lines are offered as the very same puzzle.
+- Every puzzle of an accepted file is offered, in order, and has no marked line. Two puzzles that, once read, differ only in their marked lines are offered as the very same puzzle.
 
 ### Where the proofs stop
 - They begin once a typed line has been turned into a step, an undo, an edit or a search. They end before the reply is worded, apart from the first word of a verdict.

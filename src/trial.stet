@@ -21,6 +21,13 @@ spec fn is_won_by(program: Program, answer: Program) -> Bool {
     and search.search(answer, max_budget) is :correct(_)
 }
 
+spec fn has_cause_for_refusal(program: Program, answer: Program) -> Bool {
+  not is_breakable_by_stepping(program)
+    or not is_unbreakable(answer)
+    or has_more_states_than(program, max_budget)
+    or has_more_states_than(answer, max_budget)
+}
+
 spec fn has_no_added_line(program: Program) -> Bool {
   every thread in program.threads {
     every line in thread.lines { line is :given(_) }
@@ -37,7 +44,16 @@ pub fn load(text: Str) -> List<Puzzle> fails Problem {
     }
   }
 
-  puzzle_file.parse(text).map(draft => accepted(draft))
+  all_accepted(puzzle_file.parse(text))
+}
+
+fn all_accepted(drafts: [Draft]) -> List<Puzzle> fails Problem {
+  // No puzzle is left out or moved, and nothing is added to one.
+  claim if succeeds {
+    result.size == drafts.size and every at, puzzle in result { puzzle == offered(drafts[at]) }
+  }
+
+  drafts.map(draft => accepted(draft))
 }
 
 fn accepted(draft: Draft) -> Puzzle fails Problem {
@@ -48,7 +64,10 @@ fn accepted(draft: Draft) -> Puzzle fails Problem {
   }
 
   claim if succeeds { result == offered(draft) }
-  claim if fails problem { problem.line_number == draft.line_number }
+  claim if fails problem {
+    problem.line_number == draft.line_number
+      and has_cause_for_refusal(offered(draft).program, draft.puzzle.program)
+  }
 
   puzzle = offered(draft)
   if refusal(puzzle.program, draft.puzzle.program) is some(reason) {
@@ -80,13 +99,7 @@ fn refusal(program: Program, answer: Program) -> Text? {
       and search.search(answer, max_budget) is :correct(_)
   }
 
-  // A puzzle is refused only for cause.
-  claim if result is not none {
-    not is_breakable_by_stepping(program)
-      or not is_unbreakable(answer)
-      or has_more_states_than(program, max_budget)
-      or has_more_states_than(answer, max_budget)
-  }
+  claim if result is not none { has_cause_for_refusal(program, answer) }
 
   // The search has looked at the start, which is where the empty schedule leads.
   prove replayed(program, []) == start(program)
