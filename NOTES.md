@@ -15,6 +15,8 @@ None.
 9. I can win any puzzle that I'm offered: I can break it by stepping, and type a repair that's called correct within the largest budget.
 10. Nothing that a student is sent depends on the teacher's answer.
 11. In an accepted puzzle, no steps or repair can overflow a value, or lose me my connection.
+12. My repair is never called correct, or listed as defended, while one of its holds is over the puzzle's limit.
+13. If all of my holds are within the limit, I get the verdict that I'd get without it.
 
 ## Other rules
 - A run ends at its first failure: unlocking a lock that the thread doesn't hold, a broken promise, a lock left held, or a deadlock. If one step causes several, only the first in that order is named.
@@ -23,11 +25,13 @@ None.
 - A puzzle may make several promises or none, and no reply speaks of one that it doesn't make. Breaking any of them is a failure. The bakery's bread has to end at 0, and may never be below it.
 - Each line is one atomic step, and every thread sees a write at once. A lock isn't reentrant, and any waiter may be the next to get a lock or a permit.
 - A repair may use only the locks and semaphores that its puzzle lists. It never moves or deletes the puzzle's own lines, so a lock-order deadlock is mended by adding synchronization.
-- A repair that runs the threads one at a time is correct, if nothing breaks it.
+- A repair that runs the threads one at a time is correct, if nothing breaks it and no hold is over the puzzle's limit.
+- Holds are measured on the lines as they're written, whether or not a run can reach them. Each added `lock` begins its own hold, even inside another hold of the same lock. The puzzle's own `unlock` isn't counted in a hold that it ends, but its other synchronization is.
+- A teacher's answer has to keep to its puzzle's limit, or nothing would show that the puzzle can be won (rule 9). Its holds are measured once the puzzle has been found breakable, and before the answer is searched.
 - `defend`'s budget counts distinct states, since schedules that lead to the same state have the same futures. It's 1,000 unless one is given, of up to 200,000. A search is unfinished only if it meets a new state after using the whole budget, or if the server calls it off.
 - All students' searches share one queue, with no quota.
 - An unfinished search doesn't take back an earlier "correct" for the same version. Any accepted edit does.
-- An accepted edit and `defend` both restart the student's run. Undoing the winning step doesn't lock repair again.
+- An accepted edit and `defend` both restart the student's run, but a `defend` that says `TOO LONG` changes nothing, whatever its budget. Undoing the winning step doesn't lock repair again.
 - A line of steps runs as far as the first that's refused. If it names an unknown thread, none of it runs.
 - A thread's full name always names it. A first letter does only if no other thread begins with it, and is otherwise refused like an unknown thread.
 - `hint` says that there's none if the puzzle has none for the student's stage, even if it has one for the other.
