@@ -1,9 +1,10 @@
 // Reads the pieces of a teacher's puzzle: names, numbers, promises and the threads' lines. Any word
 // can be a name, even `is` or `until`, so words are told apart by their positions alone.
 import ./command { Mistake }
+import ./holds { HoldLimit }
 import ./program {
-  Instruction, Line, Number, Program, Promise, Relation, Source, Timing, VariableId, max_number,
-  max_variables,
+  Instruction, Line, Number, Program, Promise, Relation, Source, Timing, VariableId, max_lines,
+  max_number, max_variables,
 }
 
 const max_name_size = 12
@@ -31,6 +32,11 @@ pub fn number(word: Str) -> Number fails Mistake {
 pub fn permits(word: Str) -> u8 fails Mistake {
   if word.to_int() is some(count) and 0 <= count <= max_permits { return u8(count) }
   fail Mistake { advice: "A semaphore starts with 0 to {max_permits} permits." }
+}
+
+pub fn hold_limit(word: Str) -> HoldLimit fails Mistake {
+  if word.to_int() is some(count) and HoldLimit.of(count) is some(limit) { return limit }
+  fail Mistake { advice: "The longest hold is a number from 1 to {max_lines}." }
 }
 
 // A promise may come before its variables, so it holds their names until they've all been read.

@@ -1,6 +1,7 @@
 // Reads a teacher's file of puzzles from the top, as far as its first problem. README.md has the
 // format.
 import ./command { Mistake }
+import ./holds { HoldLimit }
 import ./notation { WrittenPromise }
 import ./program {
   Line, Program, Semaphore, Thread, Variable, max_lines, max_locks, max_semaphores, max_threads,
@@ -18,18 +19,19 @@ pub data Draft { line_number: Size, puzzle: Puzzle }
 // Why a file is refused.
 pub data Problem { line_number: Size, reason: Text }
 
-table Heading | label: Str {
-  puzzle      | "puzzle"
-  title       | "title"
-  story       | "story"
-  attack_hint | "attack hint"
-  repair_hint | "repair hint"
-  lesson      | "lesson"
-  variable    | "variable"
-  lock        | "lock"
-  semaphore   | "semaphore"
-  promise     | "promise"
-  thread      | "thread"
+table Heading  | label: Str {
+  puzzle       | "puzzle"
+  title        | "title"
+  story        | "story"
+  attack_hint  | "attack hint"
+  repair_hint  | "repair hint"
+  lesson       | "lesson"
+  variable     | "variable"
+  lock         | "lock"
+  semaphore    | "semaphore"
+  promise      | "promise"
+  longest_hold | "longest hold"
+  thread       | "thread"
 }
 
 // A line of the file that isn't blank or a comment. `text` is what follows its heading, if any.
@@ -97,6 +99,7 @@ type Reader {
   promises: List<WrittenPromise> = [],
   names: List<Text> = [],  // of its variables, locks, semaphores and threads
   title: Text? = none,
+  longest_hold: HoldLimit? = none,
 }
 
 fn parse_puzzle(name: Str, rows: [Row]) -> Puzzle fails Problem {
@@ -123,6 +126,7 @@ fn parse_puzzle(name: Str, rows: [Row]) -> Puzzle fails Problem {
     repair_hint: texts_of(headings, :repair_hint).join("\n"),
     lesson: texts_of(headings, :lesson).join("\n"),
     program: reader.program,
+    longest_hold: reader.longest_hold,
   }
 }
 
@@ -159,6 +163,13 @@ fn Reader.read_heading(edit self, row: Row, variables: [Text]) fails Mistake {
     :promise => {
       check_room(@promises.size, max_promises, "promises")
       @promises.push(notation.promise(row.text, variables))
+    }
+    :longest_hold => {
+      if @longest_hold is not none {
+        fail Mistake { advice: "This puzzle already has a longest hold." }
+      }
+
+      @longest_hold = notation.hold_limit(row.text)
     }
     :story | :attack_hint | :repair_hint | :lesson => {}  // Any text will do.
     :puzzle | :thread => panic("these begin sections of their own")

@@ -1,5 +1,5 @@
 import ./program { Promise }
-import ./samples { sloppy, till, with_lines }
+import ./samples { shop, sloppy, till, with_lines }
 
 fn refused_at(text: Str) -> Size? {
   _ = parse(text) catch problem { return problem.line_number }
@@ -89,6 +89,20 @@ test "a bad line is refused at that line" {
   for (number, text) in cases {
     expect refused_at(with_lines(till, [(number, text)])) == number
   }
+}
+
+test "a puzzle may limit its holds to between 1 and 40 lines, and that's its own limit alone" {
+  limit = each(1, 2, 40)
+  file = with_lines(shop, [(7, "longest hold: {limit}")])
+  expect parse("{file}\n{till}").map(draft => draft.puzzle.longest_hold) == [some(limit), none]
+  expect refused_at("{file}\n{shop.replace("shop", "stall")}") is none
+}
+
+test "a bad limit on holds, a second one or one among the threads is refused at that line" {
+  word = each("0", "41", "two", "-1", "", "2 lines", "99999999999999999999")
+  expect refused_at(with_lines(shop, [(7, "longest hold: {word}")])) == 7
+  expect refused_at(with_lines(shop, [(6, "longest hold: {each(2, 3)}")])) == 7
+  expect refused_at(with_lines(shop, [(7, ""), (10, "longest hold: 2")])) == 10
 }
 
 test "a thread can't be called free or have a command's name, but anything else can" {

@@ -1,4 +1,5 @@
 // The puzzles, easiest first. A puzzle's locks and semaphores are all that a repair may use.
+import ./holds { HoldLimit }
 import ./program { Instruction, Program, Promise, Semaphore, Variable, thread }
 
 pub data Puzzle {
@@ -9,6 +10,7 @@ pub data Puzzle {
   repair_hint: Text,
   lesson: Text,  // shown once a repair has been found correct
   program: Program,
+  longest_hold: HoldLimit? = none,
 }
 
 pub const built_in: List<Puzzle> = [

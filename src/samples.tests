@@ -36,6 +36,32 @@ pub const sloppy = """
     unlock key
   """
 
+// Its line 7 limits holds, and its answer is just within that.
+pub const shop = """
+  puzzle: shop
+  title: Mind the queue
+  variable: cash = 20
+  variable: price = 5
+  lock: m
+  lock: n
+  longest hold: 2
+  promise: at the end, cash is 30
+  thread: ann
+    r = read price
+    + lock m
+    r = read cash
+    write cash = r + 5
+    + unlock m
+    r = read price
+  thread: bob
+    r = read price
+    + lock m
+    r = read cash
+    write cash = r + 5
+    + unlock m
+    r = read price
+  """
+
 // Puts some text in place of each of these lines, which are numbered from 1.
 pub fn with_lines(file: Str, changes: [(Int, Str)]) -> Text {
   var lines = file.lines()

@@ -162,10 +162,11 @@ fn Session.list(self) -> Text {
 fn Session.show(self) -> Text {
   puzzle = @puzzles[@current]
   heading = "Puzzle {@current + 1} of {@puzzles.size}: {puzzle.title}"
-  "{join_present([heading, puzzle.story, view.promises(puzzle.program)], "\n")}\n\n{@board()}"
+  (promises, limit) = (view.promises(puzzle.program), view.hold_limit(puzzle.longest_hold))
+  "{join_present([heading, puzzle.story, promises, limit], "\n")}\n\n{@board()}"
 }
 
-// A teacher's puzzle may have no story, promise or lesson, and that leaves no gap.
+// A teacher's puzzle may have no story, promise, limit or lesson, and that leaves no gap.
 fn join_present(parts: [Str], separator: Str) -> Text {
   parts.filter(part => not part.is_blank()).join(separator)
 }

@@ -1,7 +1,7 @@
 import tasks
 import ./plain_game { PlainGame }
 import ./puzzle_file
-import ./samples { Sketch, crowd, ordered_till, sloppy, till, unmarked, with_lines }
+import ./samples { Sketch, crowd, ordered_till, shop, sloppy, till, unmarked, with_lines }
 import ./search
 import ./trial
 
@@ -622,6 +622,42 @@ test "threads that are too wide to go side by side go one above the other" {
   for line in session.say("show").lines() { expect line.size <= 80 }
   expect session.say("step clerk1 clerk2 clerk1 clerk2")
     .contains("PROMISE BROKEN: cash_in_till is 120, and should be 220.")
+}
+
+// Its limit is 1, and ann's own lock covers two lines.
+const own_lock = """
+  puzzle: own
+  title: Her own lock
+  variable: x = 0
+  lock: m
+  longest hold: 1
+  thread: ann
+    lock m
+    r = read x
+    r = read x
+    + unlock m
+  thread: bob
+    r = read x
+  """
+
+test "a limit on holds is shown on a line of its own, after any promises" {
+  offered = with_file("{shop}\n{own_lock}")
+  var session = new(offered)
+  expect session.say("play 9").starts_with("""
+    Puzzle 9 of 10: Mind the queue
+    Promise: once every thread has finished, cash is 30.
+    Limit: a lock that you add may cover at most 2 of the puzzle's lines.
+
+      ann (r = 0)
+    """)
+  expect session.say("show") == session.say("play 9")
+  expect session.say("play own").starts_with("""
+    Puzzle 10 of 10: Her own lock
+    Limit: a lock that you add may cover at most 1 of the puzzle's lines.
+
+      ann (r = 0)
+    """)
+  for number in 1..=8 { expect not session.say("play {number}").contains("Limit:") }
 }
 
 // What a student types to add a file's marked lines.

@@ -1,5 +1,6 @@
 // Puts programs and their states into words, for a terminal that's 80 columns wide.
 import unicode
+import ./holds { HoldLimit }
 import ./machine { Failure, Obstacle, State }
 import ./program { Instruction, Program, Promise, Source, Sync, ThreadId, max_threads }
 import ./run { Run }
@@ -31,6 +32,11 @@ fn promised_value(promise: Promise) -> Text {
 
 fn promised_terms(program: Program, promise: Promise) -> Text {
   promise.terms.map(variable => program.variables[variable].name).join(" + ")
+}
+
+pub fn hold_limit(longest_hold: HoldLimit?) -> Text {
+  limit = longest_hold else return ""
+  "Limit: a lock that you add may cover at most {limit} of the puzzle's lines."
 }
 
 // The threads side by side, then what they share, and then who can run.
