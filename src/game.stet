@@ -1,5 +1,6 @@
 // A student's progress on one puzzle, and the rules for moving from one stage to the next.
 import cores
+import ./holds { HoldLimit, LongHold }
 import ./machine { failure, is_healthy, is_runnable, replayed }
 import ./program { Program, ThreadId }
 import ./repair { Edit, EditRefusal, is_edit_of, is_repair_of, refusal_of }
@@ -14,7 +15,12 @@ pub type Stage = breaking | repairing | defended
 // The student hasn't broken this puzzle yet.
 pub data RepairLocked {}
 
-pub type Game { pub readonly original: Program, pub readonly run: Run, pub readonly stage: Stage }
+pub type Game {
+  pub readonly original: Program,
+  pub readonly longest_hold: HoldLimit?,
+  pub readonly run: Run,
+  pub readonly stage: Stage,
+}
   claim is_repair_of(@run.program, @original)
   claim if @stage is :breaking { @run.program == @original }
   claim if @stage is :defended { is_unbreakable(@run.program) }
@@ -28,10 +34,10 @@ pub type Game { pub readonly original: Program, pub readonly run: Run, pub reado
       }
   }
 
-pub fn Game.new(original: Program) -> Game {
+pub fn Game.new(original: Program, longest_hold: HoldLimit?) -> Game {
   claim result.stage is :breaking and result.original == original and result.run.schedule.is_empty()
 
-  Game { original, run: Run(original), stage: :breaking }
+  Game { original, longest_hold, run: Run(original), stage: :breaking }
 }
 
 pub fn Game.step(edit self, thread: ThreadId) fails StepRefusal {
@@ -98,9 +104,10 @@ pub fn Game.clear_repair(edit self) fails RepairLocked {
 
 // Searches the student's version, on another thread so that the rest of the class can play on.
 // Returns none if the search was called off. It restarts the run, so that the student can step a
-// counterexample right away.
-pub fn Game.defend(edit self, budget: Budget) -> Verdict? fails RepairLocked {
-  claim fails == (old @stage is :breaking)
+// counterexample right away. A version with a hold over the limit is refused, and not searched.
+pub fn Game.defend(edit self, budget: Budget) -> Verdict? fails RepairLocked | LongHold {
+  claim fails
+    == (old @stage is :breaking or holds.first_too_long(@run.program, @longest_hold) is not none)
   claim @run.program == old @run.program
   claim if succeeds { @run.schedule.is_empty() } else { self == old self }
 
@@ -125,6 +132,7 @@ pub fn Game.defend(edit self, budget: Budget) -> Verdict? fails RepairLocked {
   }
 
   @check_unlocked()
+  if holds.first_too_long(@run.program, @longest_hold) is some(hold) { fail hold }
   @restart()
   program = @run.program
   verdict = try cores.compute(() => search.search(program, budget))

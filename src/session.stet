@@ -2,6 +2,7 @@
 import unicode
 import ./command { Command, Mistake, Verb }
 import ./game { Game, RepairLocked, Stage }
+import ./holds { LongHold }
 import ./machine
 import ./program { LockId, Program, SemaphoreId, Sync, ThreadId, max_lines }
 import ./puzzles { Puzzle }
@@ -36,7 +37,10 @@ const help = """
 pub type Session { puzzles: [Puzzle], games: List<Game>, current: Size = 0 }
 
 pub fn new(offered: [Puzzle] = puzzles.built_in) -> Session {
-  Session { puzzles: offered, games: offered.map(puzzle => Game(puzzle.program)) }
+  Session {
+    puzzles: offered,
+    games: offered.map(puzzle => Game(puzzle.program, puzzle.longest_hold)),
+  }
 }
 
 fn Session.game(self) -> edit Game { @games[@current] }
@@ -81,6 +85,8 @@ pub fn Session.respond(edit self, request: Command) -> Text {
       is_unbreakable(@game().run.program) and @game().stage is :defended
     } else if result.starts_with("BROKEN:") {
       not is_unbreakable(@game().run.program)
+    } else if result.starts_with("TOO LONG:") {
+      holds.first_too_long(@game().run.program, @game().longest_hold) is not none
     } else {
       result.starts_with("UNFINISHED:") and @game().stage == (old self).game().stage
     }
@@ -90,6 +96,7 @@ pub fn Session.respond(edit self, request: Command) -> Text {
     match problem {
       Mistake(mistake) => mistake.advice
       RepairLocked(_) => "Break the program first. That unlocks repair mode."
+      LongHold(hold) => view.long_hold(@game().run.program, hold)
       EditRefusal(:no_such_line) => "That isn't among the thread's lines. Type show to see them."
       EditRefusal(:not_added) => "You can only remove lines that you added, which are marked +."
       EditRefusal(:thread_full) => "A thread can't have more than {max_lines} lines."

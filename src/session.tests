@@ -660,6 +660,72 @@ test "a limit on holds is shown on a line of its own, after any promises" {
   for number in 1..=8 { expect not session.say("play {number}").contains("Limit:") }
 }
 
+const break_shop = "play 9\na a b b a a b b"
+
+test "one big lock can be stepped by hand, but defend refuses it and changes nothing" {
+  offered = with_file(shop)
+  var session = new(offered)
+  expect session.say("play 9\ndefend") == "Break the program first. That unlocks repair mode."
+  expect session.say("a a b b a a b b")
+    .contains("PROMISE BROKEN: cash is 25, and should be 30.\n\nYou broke it!")
+
+  before = session.say("wrap ann 1 4 m\nwrap bob 1 4 m\na a\nshow")
+  expect before.contains("\n> 3  r = read cash ") and before.contains("m (ann)")
+  expect session.say(each("defend", "defend 1", "defend 200000"))
+    == "TOO LONG: ann holds m over 4 lines, and the limit is 2."
+  expect session.say("show") == before
+  expect session.say("list").ends_with(" broken")
+  expect session.say("a a a a b b b b b b").contains("The promise held on this schedule.")
+}
+
+test "without its limit, the shop is won by one big lock" {
+  offered = with_file(shop.replace("longest hold: 2\n", ""))
+  var session = new(offered)
+  expect not session.say("play 9").contains("Limit:")
+  expect session.say("{break_shop}\nwrap ann 1 4 m\nwrap bob 1 4 m\na a\ndefend")
+    .starts_with("CORRECT: I checked all 24 reachable states")
+}
+
+test "a repair is defended once every thread's holds are short enough, and until one grows" {
+  offered = with_file(shop)
+  var session = new(offered)
+  refusal = "TOO LONG: bob holds m over 3 lines, and the limit is 2."
+  expect session.say("{break_shop}\nwrap ann 2 3 m\nwrap bob 2 4 m\ndefend") == refusal
+  expect session.say("remove bob 6\nadd bob 5 unlock m\ndefend")
+    .starts_with("CORRECT: I checked all 43 reachable states")
+  expect session.say("list").ends_with(" defended")
+
+  expect session.say("remove bob 5\ndefend") == refusal
+  expect session.say("list").ends_with(" broken")
+}
+
+test "a hold with no unlock runs to the thread's end, and is searched only if that's short" {
+  offered = with_file(shop)
+  var session = new(offered)
+  report = session.say("{break_shop}\nadd ann 3 lock m\ndefend")
+  expect report.starts_with("BROKEN: ")
+  expect report.lines().has("LOCK LEFT HELD: ann finished holding m.")
+  expect session.say("clear\nadd ann 2 lock m\ndefend")
+    == "TOO LONG: ann holds m over 3 lines, and the limit is 2."
+}
+
+test "added lines don't count toward a hold, and each lock's hold is measured by itself" {
+  offered = with_file(shop)
+  var session = new(offered)
+  repair = "{break_shop}\nclear\nwrap ann 2 3 m\nwrap bob 2 3 m"
+  expect session.say("{repair}\nwrap ann 2 5 n\ndefend")
+    .starts_with("CORRECT: I checked all 59 reachable states")
+  expect session.say("{repair}\nwrap ann 1 6 n\ndefend")
+    == "TOO LONG: ann holds n over 4 lines, and the limit is 2."
+}
+
+test "the puzzle's own lock begins no hold, even if the student unlocks it" {
+  offered = with_file(own_lock)
+  var session = new(offered)
+  expect session.say("play own\na a a\nadd ann 4 unlock m\ndefend")
+    .starts_with("CORRECT: I checked all 10 reachable states")
+}
+
 // What a student types to add a file's marked lines.
 fn typed_answer(file: Str) -> List<Text> {
   var edits = List<Text>(), thread = "", number = 0

@@ -1,6 +1,6 @@
 // Puts programs and their states into words, for a terminal that's 80 columns wide.
 import unicode
-import ./holds { HoldLimit }
+import ./holds { HoldLimit, LongHold }
 import ./machine { Failure, Obstacle, State }
 import ./program { Instruction, Program, Promise, Source, Sync, ThreadId, max_threads }
 import ./run { Run }
@@ -210,6 +210,11 @@ pub fn failure(program: Program, state: State, kind: Failure) -> Text {
       "LOCK LEFT HELD: {program.threads[id].name} finished holding {locks.join(", ")}."
     }
   }
+}
+
+pub fn long_hold(program: Program, hold: LongHold) -> Text {
+  (name, lock) = (program.threads[hold.thread].name, program.locks[hold.lock])
+  "TOO LONG: {name} holds {lock} over {hold.length} lines, and the limit is {hold.limit}."
 }
 
 pub fn verdict(program: Program, outcome: Verdict) -> Text {
