@@ -1,5 +1,6 @@
 // Tries a teacher's puzzles, so that students are offered only those that they can win. The
 // teacher's answer goes no further than this.
+import ./holds { HoldLimit }
 import ./machine { is_healthy, replayed, start }
 import ./program { Program, Thread, ThreadId }
 import ./puzzle_file { Draft, Problem }
@@ -21,8 +22,9 @@ spec fn is_won_by(program: Program, answer: Program) -> Bool {
     and search.search(answer, max_budget) is :correct(_)
 }
 
-spec fn has_cause_for_refusal(program: Program, answer: Program) -> Bool {
+spec fn has_cause_for_refusal(program: Program, answer: Program, longest_hold: HoldLimit?) -> Bool {
   not is_breakable_by_stepping(program)
+    or holds.first_too_long(answer, longest_hold) is not none
     or not is_unbreakable(answer)
     or has_more_states_than(program, max_budget)
     or has_more_states_than(answer, max_budget)
@@ -66,11 +68,15 @@ fn accepted(draft: Draft) -> Puzzle fails Problem {
   claim if succeeds { result == offered(draft) }
   claim if fails problem {
     problem.line_number == draft.line_number
-      and has_cause_for_refusal(offered(draft).program, draft.puzzle.program)
+      and has_cause_for_refusal(
+        offered(draft).program,
+        draft.puzzle.program,
+        draft.puzzle.longest_hold,
+      )
   }
 
   puzzle = offered(draft)
-  if refusal(puzzle.program, draft.puzzle.program) is some(reason) {
+  if refusal(puzzle.program, draft.puzzle.program, puzzle.longest_hold) is some(reason) {
     fail Problem { line_number: draft.line_number, reason }
   }
 
@@ -92,14 +98,14 @@ fn without_answer(answer: Program) -> Program {
 }
 
 // Why a student couldn't win this program, or none if the answer shows that they can.
-fn refusal(program: Program, answer: Program) -> Text? {
+fn refusal(program: Program, answer: Program, longest_hold: HoldLimit?) -> Text? {
   claim if result is none {
     is_breakable_by_stepping(program)
       and is_unbreakable(answer)
       and search.search(answer, max_budget) is :correct(_)
   }
 
-  claim if result is not none { has_cause_for_refusal(program, answer) }
+  claim if result is not none { has_cause_for_refusal(program, answer, longest_hold) }
 
   // The search has looked at the start, which is where the empty schedule leads.
   prove replayed(program, []) == start(program)
@@ -110,6 +116,10 @@ fn refusal(program: Program, answer: Program) -> Text? {
     }
     :correct(_) => return "No schedule breaks this puzzle, so there's nothing to repair."
     :unfinished(_) => return unfinished("for a schedule that breaks the puzzle")
+  }
+
+  if holds.first_too_long(answer, longest_hold) is some(hold) {
+    return "The answer has a hold that's over the limit.\n{view.long_hold(answer, hold)}"
   }
 
   match search.search(answer, max_budget) {

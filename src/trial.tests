@@ -1,5 +1,5 @@
 import ./plain
-import ./samples { Sketch, crowd, ordered_till, sloppy, till, unmarked, with_lines }
+import ./samples { Sketch, crowd, ordered_till, shop, sloppy, till, unmarked, with_lines }
 
 fn outcome(text: Str) -> Text {
   _ = load(text) catch problem { return "{problem.line_number}: {problem.reason}" }
@@ -46,6 +46,26 @@ test "of the reasons to refuse a puzzle, the first that applies is given" {
   expect outcome(with_lines(till, [(10, "promise: always, cash is 30")]))
     .starts_with("1: This puzzle fails before anyone takes a step.\nPROMISE BROKEN: cash is 20,")
   expect outcome(with_lines(till, [(10, ""), (15, "")])).starts_with("1: No schedule breaks")
+}
+
+test "a puzzle is refused if its answer doesn't keep to its own limit on holds" {
+  expect outcome(shop) == "accepted"
+
+  // No repair could win this one, since a lock has to cover a read and its write.
+  expect outcome("{till}\n{with_lines(shop, [(7, "longest hold: 1")])}") == """
+    21: The answer has a hold that's over the limit.
+    TOO LONG: ann holds m over 2 lines, and the limit is 1.
+    """
+
+  // This one could be won, but its answer doesn't show that.
+  expect outcome(with_lines(shop, [(21, "r = read price"), (22, "+ unlock m")]))
+    .ends_with("\nTOO LONG: bob holds m over 3 lines, and the limit is 2.")
+}
+
+test "an answer's holds are measured after the puzzle is searched, and before the answer is" {
+  no_unlock = with_lines(shop, [(14, "")])
+  expect outcome(no_unlock).starts_with("1: The answer has a hold that's over the limit.")
+  expect outcome(with_lines(no_unlock, [(8, "")])).starts_with("1: No schedule breaks")
 }
 
 test "an answer may be broken by a schedule of no steps" {
