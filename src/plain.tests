@@ -1,5 +1,5 @@
-// A slow, plain model of the threads' rules in NOTES.md. It calls nothing in machine or search, so
-// that one slip can't change both sides of a comparison.
+// A slow, plain model of the threads' rules in NOTES.md. It calls nothing in machine, search or
+// holds, so that one slip can't change both sides of a comparison.
 import ./machine { Failure }
 import ./program { Instruction, Program, Promise, Source, ThreadId }
 
@@ -123,4 +123,33 @@ pub fn census(program: Program, limit: Int) -> Census {
     round = Set.of(round.flat_map(world => successors(program, world))).keys()
     steps += 1
   }
+}
+
+data Hold { lock: Int, length: Int = 0, is_open: Bool = true }
+
+// What's said of the first hold that's over the limit. It walks down each thread, and each of the
+// puzzle's own lines lengthens the holds that are still open.
+pub fn too_long(program: Program, longest_hold: Int?) -> Text? {
+  limit = try longest_hold
+  for thread in program.threads {
+    var holds = List<Hold>()
+    for line in thread.lines {
+      for edit hold in holds {
+        if line == :given(:sync(:unlock(hold.lock))) or line == :added(:unlock(hold.lock)) {
+          hold.is_open = false
+        }
+
+        if hold.is_open and line is :given(_) { hold.length += 1 }
+      }
+
+      if line is :added(:lock(lock)) { holds.push(Hold { lock }) }
+    }
+
+    if holds.first_where(hold => hold.length > limit) is some(hold) {
+      lock = program.locks[hold.lock]
+      return "TOO LONG: {thread.name} holds {lock} over {hold.length} lines, and the limit is {limit}."
+    }
+  }
+
+  none
 }

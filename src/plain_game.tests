@@ -6,12 +6,15 @@ import ./program { Line, Program, Sync, ThreadId }
 pub data PlainGame {
   original: Program,
   program: Program,
+  longest_hold: Int?,
   schedule: List<ThreadId> = [],
   is_broken: Bool = false,
   is_defended: Bool = false,
 }
 
-pub fn PlainGame.new(original: Program) -> PlainGame { PlainGame { original, program: original } }
+pub fn PlainGame.new(original: Program, longest_hold: Int? = none) -> PlainGame {
+  PlainGame { original, program: original, longest_hold }
+}
 
 pub fn PlainGame.check(edit self, line: Str, reply: Str) {
   words = line.words().map(word => copy word)
@@ -122,6 +125,11 @@ fn PlainGame.sync(self, verb: Str, name: Str) -> Sync? {
 }
 
 fn PlainGame.defend(edit self, budget: Int, reply: Str) {
+  if plain.too_long(@program, @longest_hold) is some(refusal) {
+    expect reply == refusal
+    return
+  }
+
   @schedule = []
   census = plain.census(@program, budget)
   if reply.starts_with("BROKEN: ") {

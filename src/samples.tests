@@ -94,15 +94,17 @@ table Piece    | lines: Str                    | gain: Int {
 }
 
 type Pieces = List<Piece> where 1 <= it.size <= 2
+type SmallLimit = Int where 1 <= it <= 4
 type Threads = List<Pieces> where 2 <= it.size <= 4
 
 // A random puzzle that reads well. Its threads' names have clashing first letters.
-pub data Sketch { threads: Threads, has_promise: Bool }
+pub data Sketch { threads: Threads, has_promise: Bool, longest_hold: SmallLimit? }
 
 pub fn Sketch.file(self) -> Text {
   var file = "puzzle: sketch\ntitle: A sketch\nvariable: x = 0\nlock: m\nsemaphore: s = 0\n"
   total = @threads.sum(pieces => pieces.sum(piece => piece.gain))
   if @has_promise { file += "promise: at the end, x is {total}\n" }
+  if @longest_hold is some(limit) { file += "longest hold: {limit}\n" }
   for id, pieces in @threads {
     file += "thread: {["ann", "bob", "a", "bea"][id]}\n"
     for piece in pieces { file += piece.lines.replace("; ", "\n") + "\n" }

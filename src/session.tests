@@ -758,7 +758,32 @@ test "a random puzzle that's accepted can be won, in a dialogue that agrees with
     + typed_answer(file)
     + ["defend 200000"]
 
-  var session = new(offered), model = PlainGame(program)
+  var session = new(offered), model = PlainGame(program, sketch.longest_hold)
   for line in lines { model.check(line, session.say(line)) }
   expect model.is_defended and session.game().stage is :defended
+}
+
+type ShopLimit = Int where 2 <= it <= 4
+
+test "a limit changes no reply but a defend that the plain model calls too long" (
+  limit: ShopLimit,
+  starts_repaired: Bool,
+  moves: List<Move>,
+) {
+  limited = trial.load(with_lines(shop, [(7, "longest hold: {limit}")]))
+  unlimited = trial.load(with_lines(shop, [(7, "")]))
+  program = unlimited[0].program
+
+  var lines: List<Text> = ["step a a b b a a b b"]
+  if starts_repaired { lines += ["wrap a 2 3 m", "wrap b 2 3 m", "defend 300"] }
+  for move in moves { lines += [typed(program, move), "defend 300", "step a"] }
+
+  var session = new(limited), twin = new(unlimited), model = PlainGame(program, limit)
+  for line in lines {
+    reply = session.say(line)
+    model.check(line, reply)
+    if not reply.starts_with("TOO LONG: ") { expect reply == twin.say(line) }
+    expect session.game().run.schedule == model.schedule
+    expect session.say("list").ends_with(" defended") == model.is_defended
+  }
 }

@@ -95,12 +95,15 @@ test "a search may use 200,000 states, and one that needs more is named" {
 test "a random puzzle is accepted or refused as the plain model says" (sketch: Sketch) {
   file = sketch.file()
   puzzle = plain.census(puzzle_file.parse(unmarked(file))[0].puzzle.program, max_budget)
-  answer = plain.census(puzzle_file.parse(file)[0].puzzle.program, max_budget)
+  answered = puzzle_file.parse(file)[0].puzzle.program
+  answer = plain.census(answered, max_budget)
   reply = outcome(file)
   if puzzle.shortest_failure == 0 {
     expect reply.starts_with("1: This puzzle fails before anyone takes a step.")
   } else if puzzle.shortest_failure is none {
     expect reply.starts_with("1: No schedule breaks this puzzle")
+  } else if plain.too_long(answered, sketch.longest_hold) is some(refusal) {
+    expect reply == "1: The answer has a hold that's over the limit.\n{refusal}"
   } else if answer.shortest_failure is some(steps) {
     expect reply.starts_with("1: A schedule breaks the answer.")
     expect (reply.cut_text(": step ").1 else "").words().count() == steps
