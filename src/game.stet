@@ -1,6 +1,6 @@
 // A student's progress on one puzzle, and the rules for moving from one stage to the next.
 import cores
-import ./holds { HoldLimit, LongHold }
+import ./holds { HoldLimit, LongHold, has_no_big_lock, is_first_too_long, keeps_limit }
 import ./machine { failure, is_healthy, is_runnable, replayed }
 import ./program { Program, ThreadId }
 import ./repair { Edit, EditRefusal, is_edit_of, is_repair_of, refusal_of }
@@ -25,6 +25,9 @@ pub type Game {
   claim if @stage is :breaking { @run.program == @original }
   claim if @stage is :defended { is_unbreakable(@run.program) }
   claim if @stage is :defended { never_abandons_a_lock(@run.program) }
+  claim if @stage is :defended { keeps_limit(@run.program, @longest_hold) }
+  claim if @stage is :defended { has_no_big_lock(@run.program, @longest_hold) }
+  claim every method { @longest_hold == old @longest_hold }
 
   // The only way out of the first stage is to run the original program into a failure.
   claim every method {
@@ -36,6 +39,7 @@ pub type Game {
 
 pub fn Game.new(original: Program, longest_hold: HoldLimit?) -> Game {
   claim result.stage is :breaking and result.original == original and result.run.schedule.is_empty()
+  claim result.longest_hold == longest_hold
 
   Game { original, longest_hold, run: Run(original), stage: :breaking }
 }
@@ -106,8 +110,11 @@ pub fn Game.clear_repair(edit self) fails RepairLocked {
 // Returns none if the search was called off. It restarts the run, so that the student can step a
 // counterexample right away. A version with a hold over the limit is refused, and not searched.
 pub fn Game.defend(edit self, budget: Budget) -> Verdict? fails RepairLocked | LongHold {
-  claim fails
-    == (old @stage is :breaking or holds.first_too_long(@run.program, @longest_hold) is not none)
+  claim fails == (old @stage is :breaking or not keeps_limit(@run.program, @longest_hold))
+  claim if fails LongHold(hold) {
+    @stage is not :breaking and is_first_too_long(hold, @run.program, @longest_hold)
+  }
+
   claim @run.program == old @run.program
   claim if succeeds { @run.schedule.is_empty() } else { self == old self }
 
@@ -121,6 +128,9 @@ pub fn Game.defend(edit self, budget: Budget) -> Verdict? fails RepairLocked | L
   claim if succeeds and result is some(:broken(schedule, claimed)) {
     replayed(@run.program, schedule) is some(state) and failure(@run.program, state) == claimed
   }
+
+  // The search isn't given the limit, so that can't change a verdict.
+  claim if succeeds and result is some(verdict) { verdict == search.search(@run.program, budget) }
 
   // All else that the student is told is true of their own version and their own budget.
   claim if succeeds and result is some(verdict) {

@@ -2,7 +2,7 @@
 import unicode
 import ./command { Command, Mistake, Verb }
 import ./game { Game, RepairLocked, Stage }
-import ./holds { LongHold }
+import ./holds { LongHold, keeps_limit }
 import ./machine
 import ./program { LockId, Program, SemaphoreId, Sync, ThreadId, max_lines }
 import ./puzzles { Puzzle }
@@ -35,6 +35,9 @@ const help = """
 
 // There's a game for each puzzle, so switching between them loses nothing.
 pub type Session { puzzles: [Puzzle], games: List<Game>, current: Size = 0 }
+  // Each game enforces the limit that its puzzle shows.
+  claim @games.size == @puzzles.size
+    and every at, game in @games { game.longest_hold == @puzzles[at].longest_hold }
 
 pub fn new(offered: [Puzzle] = puzzles.built_in) -> Session {
   Session {
@@ -86,10 +89,16 @@ pub fn Session.respond(edit self, request: Command) -> Text {
     } else if result.starts_with("BROKEN:") {
       not is_unbreakable(@game().run.program)
     } else if result.starts_with("TOO LONG:") {
-      holds.first_too_long(@game().run.program, @game().longest_hold) is not none
+      @game() == (old self).game()
     } else {
       result.starts_with("UNFINISHED:") and @game().stage == (old self).game().stage
     }
+  }
+
+  // It's "too long" exactly when a hold is over the puzzle's limit.
+  claim if request is :defend(_) and (old self).game().stage is not :breaking {
+    result.starts_with("TOO LONG:")
+      == not keeps_limit(@game().run.program, @puzzles[@current].longest_hold)
   }
 
   @carry_out(request) catch problem {

@@ -1,6 +1,6 @@
 // Tries a teacher's puzzles, so that students are offered only those that they can win. The
 // teacher's answer goes no further than this.
-import ./holds { HoldLimit }
+import ./holds { HoldLimit, keeps_limit }
 import ./machine { is_healthy, replayed, start }
 import ./program { Program, Thread, ThreadId }
 import ./puzzle_file { Draft, Problem }
@@ -15,16 +15,18 @@ spec fn is_breakable_by_stepping(program: Program) -> Bool {
   is_healthy(program, start(program)) and not is_unbreakable(program)
 }
 
-// The answer only adds to the program, and the largest budget is enough to call it correct.
-spec fn is_won_by(program: Program, answer: Program) -> Bool {
-  is_repair_of(answer, program)
+// The answer only adds to the puzzle, it keeps to the limit on holds, and the largest budget is
+// enough to call it correct.
+spec fn is_won_by(puzzle: Puzzle, answer: Program) -> Bool {
+  is_repair_of(answer, puzzle.program)
+    and keeps_limit(answer, puzzle.longest_hold)
     and is_unbreakable(answer)
     and search.search(answer, max_budget) is :correct(_)
 }
 
 spec fn has_cause_for_refusal(program: Program, answer: Program, longest_hold: HoldLimit?) -> Bool {
   not is_breakable_by_stepping(program)
-    or holds.first_too_long(answer, longest_hold) is not none
+    or not keeps_limit(answer, longest_hold)
     or not is_unbreakable(answer)
     or has_more_states_than(program, max_budget)
     or has_more_states_than(answer, max_budget)
@@ -42,7 +44,7 @@ pub fn load(text: Str) -> List<Puzzle> fails Problem {
     every puzzle in result {
       has_no_added_line(puzzle.program)
         and is_breakable_by_stepping(puzzle.program)
-        and any answer: Program { is_won_by(puzzle.program, answer) }
+        and any answer: Program { is_won_by(puzzle, answer) }
     }
   }
 
@@ -62,10 +64,13 @@ fn accepted(draft: Draft) -> Puzzle fails Problem {
   claim if succeeds {
     has_no_added_line(result.program)
       and is_breakable_by_stepping(result.program)
-      and is_won_by(result.program, draft.puzzle.program)
+      and is_won_by(result, draft.puzzle.program)
   }
 
-  claim if succeeds { result == offered(draft) }
+  claim if succeeds {
+    result == offered(draft) and result.longest_hold == draft.puzzle.longest_hold
+  }
+
   claim if fails problem {
     problem.line_number == draft.line_number
       and has_cause_for_refusal(
@@ -101,6 +106,7 @@ fn without_answer(answer: Program) -> Program {
 fn refusal(program: Program, answer: Program, longest_hold: HoldLimit?) -> Text? {
   claim if result is none {
     is_breakable_by_stepping(program)
+      and keeps_limit(answer, longest_hold)
       and is_unbreakable(answer)
       and search.search(answer, max_budget) is :correct(_)
   }

@@ -213,6 +213,8 @@ pub fn failure(program: Program, state: State, kind: Failure) -> Text {
 }
 
 pub fn long_hold(program: Program, hold: LongHold) -> Text {
+  claim result.starts_with("TOO LONG:")
+
   (name, lock) = (program.threads[hold.thread].name, program.locks[hold.lock])
   "TOO LONG: {name} holds {lock} over {hold.length} lines, and the limit is {hold.limit}."
 }
@@ -221,6 +223,7 @@ pub fn verdict(program: Program, outcome: Verdict) -> Text {
   claim result.starts_with("BROKEN:") == (outcome is :broken(_, _))
   claim result.starts_with("CORRECT:") == (outcome is :correct(_))
   claim result.starts_with("UNFINISHED:") == (outcome is :unfinished(_))
+  claim not result.starts_with("TOO LONG:")
 
   match outcome {
     :broken(schedule, kind) => counterexample(Run.replay(program, schedule), kind)
