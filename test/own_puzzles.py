@@ -49,6 +49,15 @@ def crowd(name):
     return puzzle(name, f"always, {VARIABLES[0]} is 300", [first] + [[read] * 9] * 4)
 
 
+def grip():
+    """Its threads are full once they're repaired, and the last has room for the longest hold."""
+    read = f"r = read {VARIABLES[0]}"
+    held = [f"+ lock {LOCKS[0]}", *[read] * 38, f"+ unlock {LOCKS[0]}"]
+    careless = [f"lock {LOCKS[1]}", f"+ unlock {LOCKS[1]}"]
+    text = puzzle("grip", f"always, {VARIABLES[0]} is 300", [careless] + [held] * 3 + [[read] * 39])
+    return text.replace("title:", "longest hold: 38\ntitle:")
+
+
 def start(text):
     with open("puzzles.txt", "w") as file:
         file.write(text)
@@ -90,6 +99,24 @@ def check_longest_refusal():
     assert len(re.search(rb"step (.*)", errors).group(1).split()) == 200, errors
 
 
+def check_longest_hold():
+    server = start(grip())
+    try:
+        assert server.stdout.readline().startswith(b"listening on"), server.stderr.read()
+        student = Student()
+        assert "may cover at most 38 of the puzzle's lines.\n" in student.say("play grip")
+        student.say(f"step {THREADS[0]}", f"add {THREADS[0]} 2 unlock {LOCKS[1]}")
+        student.say(*[f"wrap {thread} 1 38 {LOCKS[0]}" for thread in THREADS[1:4]])
+        assert student.say(f"add {THREADS[4]} 1 lock {LOCKS[7]}", "defend 200000") == (
+            f"TOO LONG: {THREADS[4]} holds {LOCKS[7]} over 39 lines, and the limit is 38.\n\n"
+            "grip/repair> "
+        )
+        assert student.say(f"remove {THREADS[4]} 1", "defend 200000").startswith("CORRECT")
+    finally:
+        server.kill()
+        server.wait()
+
+
 def check_largest_value(student):
     assert "LOCK LEFT HELD" in student.say("play climb", "step" + f" {THREADS[0]}" * 5)
     student.say(f"add {THREADS[0]} 6 unlock {LOCKS[0]}")
@@ -114,6 +141,7 @@ def check_long_lesson(student):
 
 
 check_longest_refusal()
+check_longest_hold()
 began = time.monotonic()
 wordy = crowd("wordy").replace("title:", f"lesson: {LESSON}\n" * LESSON_LINES + "title:")
 server = start(climb() + wordy + "".join(crowd(f"crowd{n}") for n in range(48)))
