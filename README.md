@@ -51,7 +51,7 @@ This is a whole file. Students play it with `play till` or `play 9`.
       write cash = r + 5
       + unlock m
 
-The lines marked `+` are your answer, which shows the server that the puzzle can be won. They may only lock, unlock, wait or signal. Students get the puzzle without them, and any correct repair wins. Indentation, blank lines, lines that begin with `#` and Windows line ends are ignored.
+The lines marked `+` are your answer, which shows the server that the puzzle can be won. They may only lock, unlock, wait or signal. Students get the puzzle without them, and any correct repair wins, if it keeps to the puzzle's limit on holds. Indentation, blank lines, lines that begin with `#` and Windows line ends are ignored.
 
 Between `puzzle:` and the first `thread:`, these headings come in any order. Only the title is required.
 
@@ -65,6 +65,7 @@ Between `puzzle:` and the first `thread:`, these headings come in any order. Onl
 | `lock: NAME` | up to 8 | A lock, for the threads or for a repair |
 | `semaphore: NAME = N` | up to 2 | A semaphore and its starting permits, from 0 to 50 |
 | `promise: always, a + b is at most N` | up to 4 | `always,` or `at the end,`, then one to four variables joined by `+`, then `is N`, `is at most N` or `is at least N` |
+| `longest hold: N` | up to 1 | How many of the puzzle's lines an added lock may cover, from 1 to 40. See below |
 
 Then come two to five threads. Each has at least one unmarked line, and at most 40 in all.
 
@@ -83,7 +84,20 @@ If it can't accept the file, the server prints the first problem on standard err
 
     class.txt, line 13: This puzzle has no variable called 'money'.
 
-Once the whole file reads well, each puzzle is tried in order. It's refused, at its `puzzle:` line, if it fails before anyone takes a step, if no schedule breaks it, or if a schedule breaks your answer. In that last case you're given the failure and a shortest schedule, whose steps include the marked lines. It's refused as `UNFINISHED` if either search needs over 200,000 states, and fewer lines or threads will help.
+Once the whole file reads well, each puzzle is tried in order. It's refused, at its `puzzle:` line, if it fails before anyone takes a step, if no schedule breaks it, if your answer has a hold that's over your limit, or if a schedule breaks your answer. In that last case you're given the failure and a shortest schedule, whose steps include the marked lines. It's refused as `UNFINISHED` if either search needs over 200,000 states, and fewer lines or threads will help.
+
+### Ruling out one big lock
+A lock around the whole of every thread wins many puzzles. To make students find the critical section, add a heading such as `longest hold: 2`. `play` and `show` then say:
+
+    Limit: a lock that you add may cover at most 2 of the puzzle's lines.
+
+A hold begins at a `lock` line that the student added. It ends at that thread's next `unlock` of the same lock, whoever wrote that line, or else at the thread's end. Its length is the number of the puzzle's own lines in between, so added lines don't count. If a hold is over the limit, `defend` doesn't search, and changes nothing. It names the one that begins first, in the first thread that has one:
+
+    TOO LONG: ann holds m over 4 lines, and the limit is 2.
+
+No edit or step is refused because of the limit, so a student can still try a long hold by hand. Your answer has to keep to the limit too, with its marked lines as the added ones. The eight puzzles have no limit.
+
+The puzzle's own `lock` lines begin no hold, and nor does a `wait`. So if you list a semaphore, a student can use it as one big lock, whatever the limit.
 
 ## What's proved
 These hold for any program, and not just the eight puzzles.
@@ -102,7 +116,7 @@ These hold for any program, and not just the eight puzzles.
 - The search says "correct" only if no legal schedule leads to a failure, and its count is then exactly the number of reachable states. A puzzle counts as defended only while no schedule can break its current version.
 - In a version that's called correct or counts as defended, no schedule lets a thread finish while it holds a lock.
 - The search ends, and it says "unfinished" only if there are more reachable states than its budget.
-- Once repair is unlocked, the reply to `defend` begins with `CORRECT:` only if no schedule breaks the student's version, with `BROKEN:` only if one does, and otherwise with `UNFINISHED:`, which leaves their progress as it was. That includes a search that's called off.
+- Once repair is unlocked, the reply to `defend` begins with `CORRECT:` only if no schedule breaks the student's version, with `BROKEN:` only if one does, with `TOO LONG:` exactly when a hold is over the puzzle's limit, and otherwise with `UNFINISHED:`, which leaves their progress as it was. That includes a search that's called off.
 
 **Repairs**
 - Repair unlocks when, and only when, the student runs the original program into a failure.
@@ -111,9 +125,15 @@ These hold for any program, and not just the eight puzzles.
 - Once repair is unlocked, an edit is refused exactly when its line isn't there, it would remove one of the puzzle's own, or the thread would get too long. A refused edit changes nothing.
 - No command changes any puzzle but the current one, and only `play` switches puzzles. Only `add`, `wrap`, `remove` and `clear` can change a repair or take back progress.
 
+**The limit on holds**
+- A version is never called correct, and never counts as defended, while one of its holds is over the limit. In a defended version, no added `lock` is followed by more of the puzzle's lines than the limit without an `unlock` of that lock among them.
+- A `TOO LONG:` reply changes nothing. The hold that's found is over the limit, has the length that's found, and is the first such hold in the first thread that has one.
+- Once repair is unlocked, a version whose holds are all within the limit is searched. Unless that's called off, the verdict is the one from a search that knows nothing of the limit.
+- Each game has its own puzzle's limit, and no command changes it.
+
 **A teacher's puzzles**
-- An accepted puzzle hasn't failed at its start, and some legal schedule breaks it. Its answer only adds synchronization to it, and a search with the largest budget calls that answer correct.
-- A puzzle that reads well is refused only if it has failed at its start, no schedule breaks it, one breaks its answer, or the puzzle or its answer has over 200,000 states. The refusal has the line number that was read for that puzzle.
+- An accepted puzzle hasn't failed at its start, and some legal schedule breaks it. Its answer only adds synchronization to it and keeps to its limit on holds, and a search with the largest budget calls that answer correct.
+- A puzzle that reads well is refused only if it has failed at its start, no schedule breaks it, one breaks its answer, its answer has a hold over the limit, or the puzzle or its answer has over 200,000 states. The refusal has the line number that was read for that puzzle.
 - Every puzzle of an accepted file is offered, in order, and has no marked line. Two puzzles that, once read, differ only in their marked lines are offered as the very same puzzle.
 
 ### Where the proofs stop
@@ -124,8 +144,9 @@ These hold for any program, and not just the eight puzzles.
 - They take a puzzle's promises as given, and don't say that those fit its story.
 
 ## What's only tested
-- Reading commands, looking up names, choosing the right action for each command, and wording replies, including the numbers and the schedule in a verdict, and the names in a `LOCK LEFT HELD` line. Random dialogues on every puzzle are checked against a plain model that shares no logic with the server. For random repairs, the printed counterexample is also pasted back, and has to give the printed failure.
+- Reading commands, looking up names, choosing the right action for each command, and wording replies, including the numbers and the schedule in a verdict, the names in a `LOCK LEFT HELD` line, and the names and numbers in a `Limit` or `TOO LONG` line. Random dialogues on every puzzle are checked against a plain model that shares no logic with the server. For random repairs, the printed counterexample is also pasted back, and has to give the printed failure.
 - That the claims describe the game that was meant. The search is compared with the same plain model, on random programs of up to five threads, with every kind of promise.
+- That holds are measured as was meant. Random repairs of a puzzle with a limit are checked against the plain model, and each reply but `TOO LONG` has to be the one that's given without the limit.
 - That each of the eight puzzles can be broken, and can be repaired within the largest budget, that its names can't be confused, and that no correct repair lets one go below zero.
 - Reading a teacher's file, which problem is named first, and how it's worded. Random puzzles are accepted or refused as the plain model says, and each that's accepted is won by typing its attack and its answer. The till's dialogue is the same, byte for byte, under two answers.
 - That boards fit in 80 columns, and that the largest puzzles and a very long lesson don't cost a student their connection (test/own_puzzles.py).
@@ -138,6 +159,7 @@ These hold for any program, and not just the eight puzzles.
 | bounds | The lemma that no run overflows |
 | search, search_proof | The server's bounded search, and the lemmas for its claims |
 | run, repair, game | A student's schedule, edits and progress on one puzzle |
+| holds | Measuring a repair's holds against a teacher's limit |
 | puzzles | The eight puzzles. To add one, also give it a row in `Solution`, in session.tests |
 | puzzle_file, notation | Reading a teacher's file, and the names, promises and lines in it |
 | trial | Trying a teacher's puzzles, and taking out their answers |
