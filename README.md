@@ -97,50 +97,50 @@ A hold begins at a `lock` line that the student added. It ends at that thread's 
 
 No edit or step is refused because of the limit, so a student can still try a long hold by hand. Your answer has to keep to the limit too, with its marked lines as the added ones. The eight puzzles have no limit.
 
-The puzzle's own `lock` lines begin no hold, and nor does a `wait`. So if you list a semaphore, a student can use it as one big lock, whatever the limit.
+The puzzle's own `lock` lines begin no hold, and nor does a `wait`. So if you list a semaphore, a student can use it as one big lock, whatever the limit. Each hold is measured by itself, so if you list two or more locks, a student may also get the effect of one big lock by taking each before letting go of the last.
 
 ## What's proved
 These hold for any program, and not just the eight puzzles.
 
 **Running threads**
 - A run starts with the puzzle's values and permits, with every lock free and every register 0.
-- A blocked thread is never stepped, and until a run fails, a game accepts the step of any other thread with a line left. A refused step changes nothing, and the obstacle that's found for a thread is the real one.
-- A step does exactly what its read, write, wait, signal, lock or unlock says, and changes nothing else. An unlock is bad exactly when its thread doesn't hold the lock, and that thread is the one recorded.
-- A state is called a failure exactly when it follows a bad unlock, breaks a promise, has a finished thread that holds a lock, or is a deadlock. The first of those that applies is the one that's found.
-- A lock can be left held only by the thread that has just run its last line. The locks that are found for a thread are exactly those that it holds, in the program's order.
+- A blocked thread is never stepped, and the reason that it's blocked is the real one. Until a run fails, any other thread with a line left can be stepped. A refused step changes nothing.
+- A step does exactly what its read, write, wait, signal, lock or unlock says, and changes nothing else. An unlock is bad exactly when its thread doesn't hold the lock, and that thread gets the blame.
+- A run fails exactly when there's a bad unlock, a broken promise, a finished thread that holds a lock, or a deadlock. If several apply, the failure is the first in that list.
+- A lock can be left held only by the thread that has just run its last line. It's blamed for exactly the locks that it holds, in the board's order.
 - No step of a run overflows a value, or panics in any other way, whatever the repair and the steps before it.
 - Undo takes back just the last step, and restart takes back all of them. Neither changes the repair or the student's progress.
 
 **The server's search**
-- A counterexample is a legal schedule, it ends in the failure that the search names, and no shorter schedule fails. If that's a lock left held, the thread that's found to blame is the one that takes the last step.
+- A counterexample is a legal schedule, it ends in the failure that the search names, and no shorter schedule fails. If that's a lock left held, the thread that takes the last step gets the blame.
 - The search says "correct" only if no legal schedule leads to a failure, and its count is then exactly the number of reachable states. A puzzle counts as defended only while no schedule can break its current version.
 - In a version that's called correct or counts as defended, no schedule lets a thread finish while it holds a lock.
 - The search ends, and it says "unfinished" only if there are more reachable states than its budget.
-- Once repair is unlocked, the reply to `defend` begins with `CORRECT:` only if no schedule breaks the student's version, with `BROKEN:` only if one does, with `TOO LONG:` exactly when a hold is over the puzzle's limit, and otherwise with `UNFINISHED:`, which leaves their progress as it was. That includes a search that's called off.
+- Once repair is unlocked, `defend` says `CORRECT:` only if no schedule breaks the student's version, and `BROKEN:` only if one does. Its only other verdicts are `TOO LONG:` and `UNFINISHED:`, and both leave the student's progress as it was.
 
 **Repairs**
 - Repair unlocks when, and only when, the student runs the original program into a failure.
 - No repair changes the puzzle's own lines, their order, the threads' names, the starting values or the promises.
-- An accepted edit is the one that the game was given, in that thread alone. It restarts the run, and takes back "defended".
+- An accepted edit makes just the change that was asked for, in that thread alone. It restarts the run, and takes back "defended".
 - Once repair is unlocked, an edit is refused exactly when its line isn't there, it would remove one of the puzzle's own, or the thread would get too long. A refused edit changes nothing.
 - No command changes any puzzle but the current one, and only `play` switches puzzles. Only `add`, `wrap`, `remove` and `clear` can change a repair or take back progress.
 
 **The limit on holds**
-- A version is never called correct, and never counts as defended, while one of its holds is over the limit. In a defended version, no added `lock` is followed by more of the puzzle's lines than the limit without an `unlock` of that lock among them.
-- A `TOO LONG:` reply changes nothing. The hold that's found is over the limit, has the length that's found, and is the first such hold in the first thread that has one.
-- Once repair is unlocked, a version whose holds are all within the limit is searched. Unless that's called off, the verdict is the one from a search that knows nothing of the limit.
-- Each game has its own puzzle's limit, and no command changes it.
+- A version is never called correct, and never counts as defended, while one of its holds is over the limit. That limits each added lock by itself. It doesn't stop a student from running whole threads one at a time, with a semaphore or with several locks.
+- Once repair is unlocked, `defend` says `TOO LONG:` exactly when a hold is over the limit, and then changes nothing. It picks the first such hold in the first thread that has one, and measures it correctly.
+- If all holds are within the limit, a search that isn't called off gives the verdict that it would give with no limit.
+- A student is held to the limit of the puzzle that they're playing, and no command changes it.
 
 **A teacher's puzzles**
 - An accepted puzzle hasn't failed at its start, and some legal schedule breaks it. Its answer only adds synchronization to it and keeps to its limit on holds, and a search with the largest budget calls that answer correct.
-- A puzzle that reads well is refused only if it has failed at its start, no schedule breaks it, one breaks its answer, its answer has a hold over the limit, or the puzzle or its answer has over 200,000 states. The refusal has the line number that was read for that puzzle.
-- Every puzzle of an accepted file is offered, in order, and has no marked line. Two puzzles that, once read, differ only in their marked lines are offered as the very same puzzle.
+- When a puzzle is tried, it's refused only if it has failed at its start, no schedule breaks it, one breaks its answer, its answer has a hold over the limit, or the puzzle or its answer has over 200,000 states. The refusal is at that puzzle's line.
+- Every puzzle of an accepted file is kept, in order, without its marked lines. Changing only those lines can't change the puzzle that's kept.
 
 ### Where the proofs stop
 - They begin once a typed line has been turned into a step, an undo, an edit or a search. They end before the reply is worded, apart from the first word of a verdict.
-- For a teacher's file, they begin once it has been read into puzzles, and end with the list that's given to the server.
+- For a teacher's file, they begin once it has been read into puzzles, and end with the list of those that are kept. It's only tested that a file of good puzzles is accepted, and that each student then gets those puzzles' threads and promises.
 - They cover calls that return. Outside a run's steps they don't rule out a panic, which would end that student's connection. Indexes and arithmetic are checked at run time, so nothing wraps.
-- They don't say when a search is called off. The server does that if it's shutting down and can't wait.
+- They don't say when a search is called off, which gives `UNFINISHED:`. The server does that if it's shutting down and can't wait. So it's only tested that a good repair really gets `CORRECT:`, and a bad one `BROKEN:`.
 - They take a puzzle's promises as given, and don't say that those fit its story.
 
 ## What's only tested
