@@ -1,7 +1,7 @@
 // These tests run the real main on a simulated network and clock.
 import tasks
 import server/scenarios { checkpoint, run_command, send_sigterm, wait, write_bytes }
-import ./samples { sloppy, till, with_lines }
+import ./samples { sloppy, till, till_named, with_lines }
 
 fn with_server(scenario: fn()) {
   scenarios.run(main, settings: ["--listen", "127.0.0.1:8090"], scenario)
@@ -110,5 +110,33 @@ test "a file that's bad or unreadable is refused, and the server doesn't listen"
     scenarios.write_file("binary.txt", concat([till, "\n# ", [0xff]]))
     expect refusal("binary.txt").contains("UTF-8")
     expect refusal("missing.txt").contains("no such file")
+  })
+}
+
+test "an option that's given twice is refused by name, and the server doesn't listen"
+    with scenarios {
+  (option, arguments) = each(
+    ("--puzzles", "--listen 127.0.0.1:0 --puzzles till.txt --puzzles two.txt"),
+    ("--puzzles", "--listen 127.0.0.1:0 --puzzles=till.txt --puzzles=two.txt"),
+    ("--puzzles", "--listen 127.0.0.1:0 --puzzles till.txt --puzzles till.txt"),
+    ("--puzzles", "--listen 127.0.0.1:0 --puzzles missing.txt --puzzles two.txt"),
+    ("--puzzles", "--puzzles=till.txt --listen 127.0.0.1:0 --puzzles two.txt"),
+    ("--listen", "--listen 127.0.0.1:0 --listen 127.0.0.1:0"),
+    ("--listen", "--listen=127.0.0.1:8090 --puzzles till.txt --listen=127.0.0.1:8091"),
+  )
+  scenarios.run(main, autostart: false, () => {
+    scenarios.write_file("till.txt", till)
+    scenarios.write_file("two.txt", till_named("two"))
+    result = run_command(arguments)
+    expect result.exit_code == 2 and result.stdout == ""
+    expect result.stderr.contains(option)
+  })
+}
+
+test "the file may be named before the address" with scenarios {
+  settings = ["--puzzles", "till.txt", "--listen", "127.0.0.1:8090"]
+  scenarios.run(main, settings: settings, files: [("till.txt", till)], () => {
+    _ = receive("a")
+    expect send("a", "play till\n").ends_with("till/break> ")
   })
 }

@@ -69,6 +69,8 @@ pub fn with_lines(file: Str, changes: [(Int, Str)]) -> Text {
   lines.join("\n")
 }
 
+pub fn till_named(name: Str) -> Text { with_lines(till, [(1, "puzzle: {name}")]) }
+
 // The till, with an answer that orders the clerks by the semaphore.
 pub fn ordered_till() -> Text {
   with_lines(till, [(12, ""), (15, "+ signal ready"), (17, "+ wait ready"), (20, "")])
