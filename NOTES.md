@@ -17,6 +17,7 @@ None.
 11. In an accepted puzzle, no steps or repair can overflow a value, or lose me my connection.
 12. My repair is never called correct, or listed as defended, while one of its holds is over the puzzle's limit.
 13. If all of my holds are within the limit, I get the verdict that I'd get without it.
+14. If the server listens, it offers every puzzle of every file that the teacher named.
 
 ## Other rules
 - A run ends at its first failure: unlocking a lock that the thread doesn't hold, a broken promise, a lock left held, or a deadlock. If one step causes several, only the first in that order is named.

@@ -24,9 +24,11 @@ Commands are lines of text. Every reply ends with a prompt, such as `counter/bre
 **For teachers:** all searches share one queue, with no quota, so anyone who can connect can slow the class's searches. Listen on an address that only your class can reach.
 
 ## Setting your own puzzles
-Put 1 to 50 puzzles in a text file, and they follow the eight, numbered from 9:
+Put all of your puzzles, from 1 to 50, in one text file. They follow the eight, numbered from 9:
 
     tmp/main --listen 127.0.0.1:9000 --puzzles class.txt
+
+If `--puzzles` or `--listen` is given twice, the server names it on standard error, and exits with 2 without listening.
 
 This is a whole file. Students play it with `play till` or `play 9`.
 
@@ -148,6 +150,7 @@ These hold for any program, and not just the eight puzzles.
 - That the claims describe the game that was meant. The search is compared with the same plain model, on random programs of up to five threads, with every kind of promise.
 - That holds are measured as was meant. Random repairs of a puzzle with a limit are checked against the plain model, and each reply but `TOO LONG` has to be the one that's given without the limit.
 - That each of the eight puzzles can be broken, and can be repaired within the largest budget, that its names can't be confused, and that no correct repair lets one go below zero.
+- Reading the command line, and refusing an option that's given twice.
 - Reading a teacher's file, which problem is named first, and how it's worded. Random puzzles are accepted or refused as the plain model says, and each that's accepted is won by typing its attack and its answer. The till's dialogue is the same, byte for byte, under two answers.
 - That boards fit in 80 columns, and that the largest puzzles and a very long lesson don't cost a student their connection (test/own_puzzles.py).
 - That students can't change one another's games, that the server stays responsive while 40 of them run the largest search, and that no reply waits for a search that was pasted after it (test/classroom.py). Searches do wait in line for one another.

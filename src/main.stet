@@ -18,7 +18,8 @@ data Options is cli.Cli {
 
 // The exit code is 2 for a bad option, and 1 for any other failure.
 fn main() {
-  Options { listen: address, puzzles: file } = cli.read<Options>("unkind-scheduler")
+  Options { listen: address, puzzles: file } =
+    cli.read<Options>("unkind-scheduler", reject_repeats: true)
   offered = if file is some(given) { built_in + read_puzzles(given) } else { copy built_in }
   has_listened = listener.serve(
     address.host,
