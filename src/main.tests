@@ -1,7 +1,7 @@
 // These tests run the real main on a simulated network and clock.
 import tasks
 import server/scenarios { checkpoint, run_command, send_sigterm, wait, write_bytes }
-import ./samples { sloppy, till, till_named, with_lines }
+import ./samples { bom, sloppy, till, till_named, with_lines }
 
 fn with_server(scenario: fn()) {
   scenarios.run(main, settings: ["--listen", "127.0.0.1:8090"], scenario)
@@ -84,6 +84,18 @@ test "students who share a teacher's puzzles each have their own progress" with 
     expect replies.map(reply => reply.contains("> CORRECT")) == [false, true]
     _ = receive("latecomer")
     expect send("latecomer", "play sloppy\n").ends_with("sloppy/break> ")
+  })
+}
+
+test "files that each began with a byte order mark can be joined, and played" with scenarios {
+  settings = ["--listen", "127.0.0.1:8090", "--puzzles", "class.txt"]
+  joined = "{bom}{till}\n{bom}{till_named("two")}\n"
+  scenarios.run(main, settings: settings, files: [("class.txt", joined)], () => {
+    _ = receive("a")
+    list = send("a", "list\n")
+    expect list.contains("\n  9   till ") and list.contains("\n  10  two ")
+    expect send("a", "play two\nclerk1 clerk2 clerk1 clerk2\n")
+      .contains("\nPROMISE BROKEN: cash is 25, and should be 30.\n")
   })
 }
 

@@ -1,9 +1,14 @@
 import ./program { Promise }
-import ./samples { shop, sloppy, till, with_lines }
+import ./samples { bom, shop, sloppy, till, till_named, with_lines }
 
 fn refused_at(text: Str) -> Size? {
   _ = parse(text) catch problem { return problem.line_number }
   none
+}
+
+fn refusal(text: Str) -> Text {
+  _ = parse(text) catch problem { return "line {problem.line_number}: {problem.reason}" }
+  "none"
 }
 
 // Numbers the copies of some text, wherever it has a %.
@@ -42,6 +47,23 @@ test "indentation, blank lines, comments and Windows line ends are ignored, but 
   noisy = "\u{feff}# A comment\r\n" + till.replace("\n", " \r\n\r\n  # thread: x\r\n\t") + "\r\n"
   expect parse(noisy) == [Draft { line_number: 2, puzzle: parse(till)[0].puzzle }]
   expect refused_at(noisy.replace("title:", "titel:")) == 5
+}
+
+test "byte order marks that begin a line are ignored, and the line is still counted" {
+  marks = bom.repeat(each(1, 2))
+  (between, line_number) = each(("", 21), ("{marks}\n", 22), ("{marks}# Week 2\n", 22))
+  two = till_named("two")
+  expect parse("{marks}{till}\n{between}{marks}{two}")
+    == parse(till) + [Draft { line_number, puzzle: parse(two)[0].puzzle }]
+}
+
+expect refusal("{bom}{till}\n{bom}{till}") == "line 21: The name till is already taken."
+
+test "a byte order mark anywhere else is a character like any other" {
+  expect refused_at(till_named("ti{bom}ll")) == 1
+  expect refused_at(with_lines(till, [(13, each("  {bom}r = read cash", "r = read cash{bom}"))]))
+    == 13
+  expect parse(with_lines(till, [(3, "story: {bom}A{bom}")]))[0].puzzle.story == "{bom}A{bom}"
 }
 
 test "the headings come in any order" {

@@ -1,5 +1,8 @@
 // Teachers' files that several modules' tests use.
 
+// The byte order mark that some editors put at the start of each file.
+pub const bom = "\u{feff}"
+
 pub const till = """
   puzzle: till
   title: Two clerks, one till
