@@ -1,5 +1,5 @@
 import ./plain
-import ./samples { Sketch, crowd, ordered_till, shop, sloppy, till, unmarked, with_lines }
+import ./samples { Sketch, bom, crowd, ordered_till, shop, sloppy, till, unmarked, with_lines }
 
 fn outcome(text: Str) -> Text {
   _ = load(text) catch problem { return "{problem.line_number}: {problem.reason}" }
@@ -110,4 +110,33 @@ test "a random puzzle is accepted or refused as the plain model says" (sketch: S
   } else {
     expect reply == "accepted"
   }
+}
+
+// A change to one line of a file, which may or may not get the file refused.
+type Tweak = indent | blank_before | comment_before | replace(Text)
+
+test "byte order marks at the starts of lines change neither a file's puzzles nor its refusal" (
+  sketch: Sketch,
+  tweaks: List<(u8, Tweak)>,
+  line_end_is_crlf: Bool,
+  marks: List<u8>,
+) {
+  var lines = "{till}\n{sketch.file()}".lines().map(line => copy line)
+  for (pick, tweak) in tweaks {
+    at = Int(pick) % lines.size
+    match tweak {
+      :indent => lines[at] = "\t{lines[at]}"
+      :blank_before => lines.insert(at, "")
+      :comment_before => lines.insert(at, "# A comment")
+      :replace(text) => lines[at] = text
+    }
+  }
+
+  var marked_lines = copy lines
+  for pick in marks { marked_lines[Int(pick) % lines.size].insert(0, bom) }
+
+  line_end = if line_end_is_crlf { "\r\n" } else { "\n" }
+  (file, marked) = (lines.join(line_end), marked_lines.join(line_end))
+  expect outcome(marked) == outcome(file)
+  if outcome(file) == "accepted" { expect load(marked) == load(file) }
 }
