@@ -53,7 +53,7 @@ This is a whole file. Students play it with `play till` or `play 9`.
       write cash = r + 5
       + unlock m
 
-The lines marked `+` are your answer, which shows the server that the puzzle can be won. They may only lock, unlock, wait or signal. Students get the puzzle without them, and any correct repair wins, if it keeps to the puzzle's limit on holds. Indentation, blank lines, lines that begin with `#` and Windows line ends are ignored.
+The lines marked `+` are your answer, which shows the server that the puzzle can be won. They may only lock, unlock, wait or signal. Students get the puzzle without them, and any correct repair wins, if it keeps to the puzzle's limit on holds. Indentation, blank lines, lines that begin with `#` and Windows line ends are ignored. So are byte order marks at the very start of a line, so you can join files that each begin with one.
 
 Between `puzzle:` and the first `thread:`, these headings come in any order. Only the title is required.
 
@@ -151,7 +151,7 @@ These hold for any program, and not just the eight puzzles.
 - That holds are measured as was meant. Random repairs of a puzzle with a limit are checked against the plain model, and each reply but `TOO LONG` has to be the one that's given without the limit.
 - That each of the eight puzzles can be broken, and can be repaired within the largest budget, that its names can't be confused, and that no correct repair lets one go below zero.
 - Reading the command line, and refusing an option that's given twice.
-- Reading a teacher's file, which problem is named first, and how it's worded. Random puzzles are accepted or refused as the plain model says, and each that's accepted is won by typing its attack and its answer. The till's dialogue is the same, byte for byte, under two answers.
+- Reading a teacher's file, which problem is named first, and how it's worded. Random puzzles are accepted or refused as the plain model says, and each that's accepted is won by typing its attack and its answer. Random files give the same puzzles or the same refusal with byte order marks at the starts of their lines. The till's dialogue is the same, byte for byte, under two answers.
 - That boards fit in 80 columns, and that the largest puzzles and a very long lesson don't cost a student their connection (test/own_puzzles.py).
 - That students can't change one another's games, that the server stays responsive while 40 of them run the largest search, and that no reply waits for a search that was pasted after it (test/classroom.py). Searches do wait in line for one another.
 

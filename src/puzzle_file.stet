@@ -47,7 +47,7 @@ fn Row.blame<T: Owned>(self, action: fn() -> T fails Mistake) -> T fails Problem
 fn rows_of(text: Str) -> List<Row> {
   var rows = List<Row>()
   for at, untrimmed in text.lines() {
-    line = untrimmed.trim()
+    line = without_byte_order_marks(untrimmed).trim()
     if line.is_empty() or line.starts_with("#") { continue }
     (label, rest) = line.cut(':')
     if rest is some(value)
@@ -59,6 +59,13 @@ fn rows_of(text: Str) -> List<Row> {
   }
 
   rows
+}
+
+// Some editors begin each file with a mark, so once files are joined, any line may begin with some.
+fn without_byte_order_marks(line: Str) -> Str {
+  var rest = line
+  while rest.strip_prefix("\u{feff}") is some(after) { rest = after }
+  rest
 }
 
 // Cuts the rows before each that has this heading. The first row always begins a section.
