@@ -1,5 +1,5 @@
 import ./program { Promise }
-import ./samples { bom, shop, sloppy, till, till_named, with_lines }
+import ./samples { bom, shop, sloppy, till, till_named, till_titled, with_lines }
 
 fn refused_at(text: Str) -> Size? {
   _ = parse(text) catch problem { return problem.line_number }
@@ -171,6 +171,16 @@ test "each limit on headings can be reached, and the line that passes it is refu
   )
   expect refused_at(with_lines(till, [(11, "{copies(limit - 1, text)}\nthread: t")])) is none
   expect refused_at(with_lines(till, [(11, "{copies(limit, text)}\nthread: t")])) == 10 + limit
+}
+
+test "a title has up to 200 code points, without the spaces around it" {
+  // These take one, two and four bytes, and the last is a letter and then its accent.
+  title =
+    each("x".repeat(200), "\u{e9}".repeat(200), "\u{1f512}".repeat(200), "e\u{301}".repeat(100))
+  spaces = each("", " \t ")
+  expect parse(till_titled("{spaces}{title}{spaces}"))[0].puzzle.title == title
+  expect refusal(till_titled("{spaces}{title}{title.char_list()[0]}{spaces}"))
+    == "line 2: A title has at most 200 characters."
 }
 
 test "a puzzle has up to five threads, of up to 40 lines with the marked ones" {

@@ -74,6 +74,8 @@ pub fn with_lines(file: Str, changes: [(Int, Str)]) -> Text {
 
 pub fn till_named(name: Str) -> Text { with_lines(till, [(1, "puzzle: {name}")]) }
 
+pub fn till_titled(title: Str) -> Text { with_lines(till, [(2, "title: {title}")]) }
+
 // The till, with an answer that orders the clerks by the semaphore.
 pub fn ordered_till() -> Text {
   with_lines(till, [(12, ""), (15, "+ signal ready"), (17, "+ wait ready"), (20, "")])

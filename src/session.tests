@@ -1,7 +1,9 @@
 import tasks
 import ./plain_game { PlainGame }
 import ./puzzle_file
-import ./samples { Sketch, crowd, ordered_till, shop, sloppy, till, unmarked, with_lines }
+import ./samples {
+  Sketch, crowd, ordered_till, shop, sloppy, till, till_titled, unmarked, with_lines,
+}
 import ./search
 import ./trial
 
@@ -555,6 +557,13 @@ test "a teacher's puzzle follows the eight, and plays by the same rules" {
 }
 
 expect transcript(ordered_till(), till_dialogue) == transcript(till, till_dialogue)
+
+test "list shows the longest title whole" {
+  title = each("x", "\u{e9}").repeat(200)
+  offered = with_file(till_titled("{title}  "))
+  var session = new(offered)
+  expect session.say("list").ends_with("  {title}")
+}
 
 test "an answer that needs the whole of the largest budget is called correct" {
   offered = with_file(crowd(17))

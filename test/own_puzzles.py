@@ -58,8 +58,26 @@ def grip():
     return text.replace("title:", "longest hold: 38\ntitle:")
 
 
+def till(name, title):
+    """The 20 lines in README.md."""
+    clerk = "  + lock m\n  r = read cash\n  write cash = r + 5\n  + unlock m\n"
+    return f"""puzzle: {name}
+title: {title}
+story: Each clerk adds 5.
+attack hint: Let both look first.
+repair hint: Take turns.
+lesson: Guard read and write together.
+variable: cash = 20
+lock: m
+semaphore: ready = 0
+promise: at the end, cash is 30
+thread: clerk1
+{clerk}thread: clerk2
+{clerk}"""
+
+
 def start(text):
-    with open("puzzles.txt", "w") as file:
+    with open("puzzles.txt", "w", encoding="utf-8") as file:
         file.write(text)
     return subprocess.Popen(
         [os.environ["PROGRAM"], "--listen", f"127.0.0.1:{PORT}", "--puzzles", "puzzles.txt"],
@@ -97,6 +115,36 @@ def check_longest_refusal():
     assert (server.returncode, output) == (1, b""), errors
     assert errors.startswith(b"puzzles.txt, line 1: A schedule breaks the answer.\n"), errors
     assert len(re.search(rb"step (.*)", errors).group(1).split()) == 200, errors
+
+
+def check_title_too_long():
+    tills = "".join(till(f"p{n}", "Two clerks, one till") for n in range(49))
+    server = start(tills + till("till", "x" * 700_000))
+    try:
+        assert server.stdout.readline() == b"", "the file was accepted"
+        assert server.wait(10) == 1
+        errors = server.stderr.read()
+        assert errors == b"puzzles.txt, line 982: A title has at most 200 characters.\n", errors
+    finally:
+        server.kill()
+        server.wait()
+
+
+def check_longest_list():
+    title = "\u00e9" * 200
+    server = start("".join(till(f"p{n}", title) for n in range(50)))
+    try:
+        assert server.stdout.readline().startswith(b"listening on"), server.stderr.read()
+        student = Student()
+        for n in range(50):
+            student.say(f"play p{n}", "clerk1 clerk2 clerk1 clerk2")
+        rows = student.say("list").split("\n\n")[0].splitlines()
+        assert len(rows) == 58, rows
+        assert all(row.endswith(f"  {title}  broken") for row in rows[8:]), rows
+        assert student.say("show").startswith(f"Puzzle 58 of 58: {title}\n")
+    finally:
+        server.kill()
+        server.wait()
 
 
 def check_longest_hold():
@@ -141,6 +189,8 @@ def check_long_lesson(student):
 
 
 check_longest_refusal()
+check_title_too_long()
+check_longest_list()
 check_longest_hold()
 began = time.monotonic()
 wordy = crowd("wordy").replace("title:", f"lesson: {LESSON}\n" * LESSON_LINES + "title:")
