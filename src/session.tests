@@ -2,7 +2,7 @@ import tasks
 import ./plain_game { PlainGame }
 import ./puzzle_file
 import ./samples {
-  Sketch, crowd, ordered_till, shop, sloppy, till, till_titled, unmarked, with_lines,
+  Sketch, crowd, ordered_till, shop, sloppy, till, till_named, till_titled, unmarked, with_lines,
 }
 import ./search
 import ./trial
@@ -563,6 +563,34 @@ test "list shows the longest title whole" {
   offered = with_file(till_titled("{title}  "))
   var session = new(offered)
   expect session.say("list").ends_with("  {title}")
+}
+
+// Goes to one of three tills, and plays it as far as this stage.
+data Visit { puzzle: Pick, stage: Stage, moves: List<Move> }
+
+// A connection has a fixed amount of memory, and room for a few copies of the teacher's text.
+test "however long a line of an accepted file is, no reply has to carry it more than once" (
+  letter: Char,
+  visits: List<Visit>,
+) {
+  (number, padding) = (each(1..=20), "{letter}".repeat(each(100, 50_000)))
+  long_till = with_lines(till, [(number, till.lines()[number - 1] + padding)])
+  offered = with_file("{long_till}\n{till_named("two")}\n{till_named("three")}") catch _ { return }
+
+  var lines = List<Text>()
+  for visit in visits {
+    lines += ["play {9 + visit.puzzle % 3}", "hint"]
+    if visit.stage is not :breaking { lines += ["restart", "clerk1 clerk2 clerk1 clerk2", "hint"] }
+    if visit.stage is :defended { lines += ["clear", "wrap clerk1 1 2 m", "wrap clerk2 1 2 m"] }
+    lines += visit.moves.map(move => typed(offered[8].program, move))
+    lines += ["defend", "show", "list"]
+  }
+
+  room_for_the_rest = 20_000  // such as a board, a counterexample or the list
+  var session = new(offered)
+  for line in lines {
+    expect session.say(line).size <= padding.size + room_for_the_rest
+  }
 }
 
 test "an answer that needs the whole of the largest budget is called correct" {
