@@ -19,6 +19,7 @@ None.
 13. If all of my holds are within the limit, I get the verdict that I'd get without it.
 14. If the server listens, it offers every puzzle of every file that the teacher named.
 15. A byte order mark at the start of a line never changes whether a teacher's file is accepted, the problem that's named, or what I see.
+16. With an accepted file, no command but quitting ends my connection.
 
 ## Other rules
 - A run ends at its first failure: unlocking a lock that the thread doesn't hold, a broken promise, a lock left held, or a deadlock. If one step causes several, only the first in that order is named.
@@ -43,4 +44,4 @@ None.
 - A thread has at most 40 lines. A connection is closed after an hour of silence.
 - A teacher's file is accepted or refused whole, before the server listens. It's read from the top, and the first problem that's met is the one that's named. Something that's missing is met where its part ends, and is reported where that part begins: a title or a second thread at the `puzzle:` line, and an unmarked line at the `thread:` line. A file with no puzzle is refused at line 1.
 - A byte order mark that isn't at the very start of a line is a character like any other, even if only indentation comes before it.
-- A file that isn't UTF-8 is unreadable. Its headings and lines are in lower case, and a title can't be empty. A puzzle may have the same name as something in it, and a promise may count a variable twice.
+- A file that isn't UTF-8 is unreadable. Its headings and lines are in lower case, and a title can't be empty. Only ASCII white space is trimmed from around a title, so a no-break space is part of it, and counts toward its 200 characters. A puzzle may have the same name as something in it, and a promise may count a variable twice.

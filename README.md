@@ -59,7 +59,7 @@ Between `puzzle:` and the first `thread:`, these headings come in any order. Onl
 
 | Heading | How many | What it gives |
 |-|-|-|
-| `title: TEXT` | 1 | The puzzle's title in `list` |
+| `title: TEXT` | 1 | The puzzle's title in `list`, of at most 200 characters |
 | `story: TEXT` | any | A line of the story above the board |
 | `attack hint: TEXT`, `repair hint: TEXT` | any | A line of what `hint` says before the puzzle is broken, and after |
 | `lesson: TEXT` | any | A line of what's shown for a correct repair |
@@ -68,6 +68,8 @@ Between `puzzle:` and the first `thread:`, these headings come in any order. Onl
 | `semaphore: NAME = N` | up to 2 | A semaphore and its starting permits, from 0 to 50 |
 | `promise: always, a + b is at most N` | up to 4 | `always,` or `at the end,`, then one to four variables joined by `+`, then `is N`, `is at most N` or `is at least N` |
 | `longest hold: N` | up to 1 | How many of the puzzle's lines an added lock may cover, from 1 to 40. See below |
+
+A title's characters are counted as Unicode code points, without the spaces around it. Stories, hints and lessons may be of any length.
 
 Then come two to five threads. Each has at least one unmarked line, and at most 40 in all.
 
@@ -152,7 +154,7 @@ These hold for any program, and not just the eight puzzles.
 - That each of the eight puzzles can be broken, and can be repaired within the largest budget, that its names can't be confused, and that no correct repair lets one go below zero.
 - Reading the command line, and refusing an option that's given twice.
 - Reading a teacher's file, which problem is named first, and how it's worded. Random puzzles are accepted or refused as the plain model says, and each that's accepted is won by typing its attack and its answer. Random files give the same puzzles or the same refusal with byte order marks at the starts of their lines. The till's dialogue is the same, byte for byte, under two answers.
-- That boards fit in 80 columns, and that the largest puzzles and a very long lesson don't cost a student their connection (test/own_puzzles.py).
+- That boards fit in 80 columns, and that the largest puzzles, the longest titles and a very long lesson don't cost a student their connection (test/own_puzzles.py). Each line of a file is also made very long in turn, and no reply in a random dialogue may need room for it twice.
 - That students can't change one another's games, that the server stays responsive while 40 of them run the largest search, and that no reply waits for a search that was pasted after it (test/classroom.py). Searches do wait in line for one another.
 
 ## The files in src/

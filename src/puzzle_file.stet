@@ -7,7 +7,7 @@ import ./program {
   Line, Program, Semaphore, Thread, Variable, max_lines, max_locks, max_semaphores, max_threads,
   max_variables,
 }
-import ./puzzles { Puzzle }
+import ./puzzles { Puzzle, Title, max_title_length }
 
 const max_puzzles = 50
 const max_promises = 4
@@ -105,7 +105,7 @@ type Reader {
   program: Program = Program { threads: [], variables: [], promises: [] },
   promises: List<WrittenPromise> = [],
   names: List<Text> = [],  // of its variables, locks, semaphores and threads
-  title: Text? = none,
+  title: Title? = none,
   longest_hold: HoldLimit? = none,
 }
 
@@ -151,7 +151,8 @@ fn Reader.read_heading(edit self, row: Row, variables: [Text]) fails Mistake {
     :title => {
       if @title is not none { fail Mistake { advice: "This puzzle already has a title." } }
       if row.text.is_empty() { fail Mistake { advice: "A title can't be empty." } }
-      @title = row.text
+      @title = Title.of(row.text)
+        else fail Mistake { advice: "A title has at most {max_title_length} characters." }
     }
     :variable => {
       check_room(@program.variables.size, max_variables, "variables")

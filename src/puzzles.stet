@@ -2,9 +2,13 @@
 import ./holds { HoldLimit }
 import ./program { Instruction, Program, Promise, Semaphore, Variable, thread }
 
+// `list` pads its rows to the widest title, so one title's length counts many times over.
+pub const max_title_length = 200
+pub type Title = Text where it.char_count() <= max_title_length
+
 pub data Puzzle {
   name: Text,
-  title: Text,
+  title: Title,
   story: Text,
   attack_hint: Text,
   repair_hint: Text,

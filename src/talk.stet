@@ -9,11 +9,9 @@ import ./session
 const max_line_size = 4096
 
 pub fn options(offered: [Puzzle]) -> listener.Options {
-  // A teacher's text may be of any length, and it's copied a few times on its way into a reply.
+  // Stories, hints and lessons may be of any length, and are copied a few times to make a reply.
   text_size = offered.sum(puzzle => {
-    [puzzle.title, puzzle.story, puzzle.attack_hint, puzzle.repair_hint, puzzle.lesson].sum(
-      text => text.size
-    )
+    [puzzle.story, puzzle.attack_hint, puzzle.repair_hint, puzzle.lesson].sum(text => text.size)
   })
 
   listener.Options {
