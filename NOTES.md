@@ -28,8 +28,10 @@ None.
 - A puzzle may make several promises or none, and no reply speaks of one that it doesn't make. Breaking any of them is a failure. The bakery's bread has to end at 0, and may never be below it.
 - Each line is one atomic step, and every thread sees a write at once. A lock isn't reentrant, and any waiter may be the next to get a lock or a permit.
 - A repair may use only the locks and semaphores that its puzzle lists. It never moves or deletes the puzzle's own lines, so a lock-order deadlock is mended by adding synchronization.
+- A repair may let go of a lock that one of the puzzle's own lines took, and take it again.
 - A repair that runs the threads one at a time is correct, if nothing breaks it and no hold is over the puzzle's limit.
 - Holds are measured on the lines as they're written, whether or not a run can reach them. Each added `lock` begins its own hold, even inside another hold of the same lock. The puzzle's own `unlock` isn't counted in a hold that it ends, but its other synchronization is.
+- Each hold is measured by itself, even where holds of different locks overlap. A `wait` begins no hold.
 - A teacher's answer has to keep to its puzzle's limit, or nothing would show that the puzzle can be won (rule 9). Its holds are measured once the puzzle has been found breakable, and before the answer is searched.
 - `defend`'s budget counts distinct states, since schedules that lead to the same state have the same futures. It's 1,000 unless one is given, of up to 200,000. A search is unfinished only if it meets a new state after using the whole budget, or if the server calls it off.
 - All students' searches share one queue, with no quota.
