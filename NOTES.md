@@ -1,7 +1,7 @@
 # Notes
 
 ## Open questions about the spec
-None.
+- Is an HTTP request a command, under rule 16? A connection whose very first line is one, such as `GET / HTTP/1.1`, is closed, so that a web page can't use a visitor's browser to run searches. That's taken not to be a command, and no progress can be lost by it. Later in a connection, the same line gets advice like any other typo.
 
 ## Rules that must always hold
 1. A blocked thread is never stepped, by me or by the server.
