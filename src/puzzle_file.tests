@@ -1,15 +1,5 @@
 import ./program { Promise }
-import ./samples { bom, shop, sloppy, till, till_named, till_titled, with_lines }
-
-fn refused_at(text: Str) -> Size? {
-  _ = parse(text) catch problem { return problem.line_number }
-  none
-}
-
-fn refusal(text: Str) -> Text {
-  _ = parse(text) catch problem { return "line {problem.line_number}: {problem.reason}" }
-  "none"
-}
+import ./samples { bom, outcome, shop, sloppy, till, till_named, till_titled, with_lines }
 
 // Numbers the copies of some text, wherever it has a %.
 fn copies(count: Size, text: Str) -> Text {
@@ -46,7 +36,7 @@ test "the till is read with its answer" {
 test "indentation, blank lines, comments and Windows line ends are ignored, but counted" {
   noisy = "\u{feff}# A comment\r\n" + till.replace("\n", " \r\n\r\n  # thread: x\r\n\t") + "\r\n"
   expect parse(noisy) == [Draft { line_number: 2, puzzle: parse(till)[0].puzzle }]
-  expect refused_at(noisy.replace("title:", "titel:")) == 5
+  expect outcome(() => parse(noisy.replace("title:", "titel:"))).starts_with("line 5:")
 }
 
 test "byte order marks that begin a line are ignored, and the line is still counted" {
@@ -57,12 +47,14 @@ test "byte order marks that begin a line are ignored, and the line is still coun
     == parse(till) + [Draft { line_number, puzzle: parse(two)[0].puzzle }]
 }
 
-expect refusal("{bom}{till}\n{bom}{till}") == "line 21: The name till is already taken."
+expect outcome(() => parse("{bom}{till}\n{bom}{till}"))
+  == "line 21: The name till is already taken."
 
 test "a byte order mark anywhere else is a character like any other" {
-  expect refused_at(till_named("ti{bom}ll")) == 1
-  expect refused_at(with_lines(till, [(13, each("  {bom}r = read cash", "r = read cash{bom}"))]))
-    == 13
+  expect outcome(() => parse(till_named("ti{bom}ll"))).starts_with("line 1:")
+  expect outcome(() => parse(with_lines(till, [
+    (13, each("  {bom}r = read cash", "r = read cash{bom}")),
+  ]))).starts_with("line 13:")
   expect parse(with_lines(till, [(3, "story: {bom}A{bom}")]))[0].puzzle.story == "{bom}A{bom}"
 }
 
@@ -109,7 +101,7 @@ test "a bad line is refused at that line" {
   ]
 
   for (number, text) in cases {
-    expect refused_at(with_lines(till, [(number, text)])) == number
+    expect outcome(() => parse(with_lines(till, [(number, text)]))).starts_with("line {number}:")
   }
 }
 
@@ -117,48 +109,57 @@ test "a puzzle may limit its holds to between 1 and 40 lines, and that's its own
   limit = each(1, 2, 40)
   file = with_lines(shop, [(7, "longest hold: {limit}")])
   expect parse("{file}\n{till}").map(draft => draft.puzzle.longest_hold) == [some(limit), none]
-  expect refused_at("{file}\n{shop.replace("shop", "stall")}") is none
+  expect outcome(() => parse("{file}\n{shop.replace("shop", "stall")}")) == "accepted"
 }
 
 test "a bad limit on holds, a second one or one among the threads is refused at that line" {
   word = each("0", "41", "two", "-1", "", "2 lines", "99999999999999999999")
-  expect refused_at(with_lines(shop, [(7, "longest hold: {word}")])) == 7
-  expect refused_at(with_lines(shop, [(6, "longest hold: {each(2, 3)}")])) == 7
-  expect refused_at(with_lines(shop, [(7, ""), (10, "longest hold: 2")])) == 10
+  expect outcome(() => parse(with_lines(shop, [(7, "longest hold: {word}")])))
+    .starts_with("line 7:")
+  expect outcome(() => parse(with_lines(shop, [(6, "longest hold: {each(2, 3)}")])))
+    .starts_with("line 7:")
+  expect outcome(() => parse(with_lines(shop, [(7, ""), (10, "longest hold: 2")])))
+    .starts_with("line 10:")
 }
 
 test "a thread can't be called free or have a command's name, but anything else can" {
   commands = "help list play show hint step undo restart add wrap remove clear defend quit exit"
   for name in "free {commands}".words() {
-    expect refused_at(till.replace("clerk2", name)) == 16
-    for other in ["ready", "cash", "till"] { expect refused_at(till.replace(other, name)) is none }
+    expect outcome(() => parse(till.replace("clerk2", name))).starts_with("line 16:")
+    for other in ["ready", "cash", "till"] {
+      expect outcome(() => parse(till.replace(other, name))) == "accepted"
+    }
   }
 }
 
 test "two puzzles can't share a name, but the things in them can" {
-  expect refused_at("{till}\n{till}") == 21
-  expect refused_at("{till}\n{till.replace("puzzle: till", "puzzle: cash")}") is none
+  expect outcome(() => parse("{till}\n{till}")).starts_with("line 21:")
+  expect outcome(() => parse("{till}\n{till.replace("puzzle: till", "puzzle: cash")}"))
+    == "accepted"
 }
 
 test "what's missing is reported where its part begins" {
-  expect refused_at(each("", "\n# Nothing yet\n")) == 1
-  expect refused_at("\n" + with_lines(till, [(2, "")])) == 2
-  expect refused_at("\n" + with_lines(till, [(16, "")])) == 2
-  expect refused_at("{till}\npuzzle: bare\ntitle: Bare") == 21
-  expect refused_at(with_lines(till, [(13, ""), (14, "")])) == 11
-  expect refused_at("{till}\nthread: idle") == 21
+  expect outcome(() => parse(each("", "\n# Nothing yet\n"))).starts_with("line 1:")
+  expect outcome(() => parse("\n" + with_lines(till, [(2, "")]))).starts_with("line 2:")
+  expect outcome(() => parse("\n" + with_lines(till, [(16, "")]))).starts_with("line 2:")
+  expect outcome(() => parse("{till}\npuzzle: bare\ntitle: Bare")).starts_with("line 21:")
+  expect outcome(() => parse(with_lines(till, [(13, ""), (14, "")]))).starts_with("line 11:")
+  expect outcome(() => parse("{till}\nthread: idle")).starts_with("line 21:")
 }
 
 test "of several problems, the first is named" {
-  expect refused_at(with_lines(till, [(9, "?"), (13, "?")])) == 9
-  expect refused_at(with_lines(till, [(2, ""), (13, "?")])) == 1
-  expect refused_at(with_lines(till, [(3, "promise: always, money is 0"), (5, "?")])) == 3
+  expect outcome(() => parse(with_lines(till, [(9, "?"), (13, "?")]))).starts_with("line 9:")
+  expect outcome(() => parse(with_lines(till, [(2, ""), (13, "?")]))).starts_with("line 1:")
+  expect outcome(() => parse(with_lines(till, [(3, "promise: always, money is 0"), (5, "?")])))
+    .starts_with("line 3:")
 
   // These promises are about variables that the teacher did declare.
-  expect refused_at(with_lines(till, [(3, "promise: always, cash is 0"), (7, "variable: cash")]))
-    == 7
+  expect outcome(() => parse(with_lines(till, [
+    (3, "promise: always, cash is 0"),
+    (7, "variable: cash"),
+  ]))).starts_with("line 7:")
   fifth = "promise: always, v4 is 0\n" + copies(5, "variable: v% = 0")
-  expect refused_at(with_lines(till, [(3, fifth)])) == 8
+  expect outcome(() => parse(with_lines(till, [(3, fifth)]))).starts_with("line 8:")
 }
 
 test "each limit on headings can be reached, and the line that passes it is refused" {
@@ -169,8 +170,10 @@ test "each limit on headings can be reached, and the line that passes it is refu
     (2, "semaphore: s% = 50"),
     (4, "promise: always, cash is %"),
   )
-  expect refused_at(with_lines(till, [(11, "{copies(limit - 1, text)}\nthread: t")])) is none
-  expect refused_at(with_lines(till, [(11, "{copies(limit, text)}\nthread: t")])) == 10 + limit
+  expect outcome(() => parse(with_lines(till, [(11, "{copies(limit - 1, text)}\nthread: t")])))
+    == "accepted"
+  expect outcome(() => parse(with_lines(till, [(11, "{copies(limit, text)}\nthread: t")])))
+    .starts_with("line {10 + limit}:")
 }
 
 test "a title has up to 200 code points, without the spaces around it" {
@@ -179,23 +182,23 @@ test "a title has up to 200 code points, without the spaces around it" {
     each("x".repeat(200), "\u{e9}".repeat(200), "\u{1f512}".repeat(200), "e\u{301}".repeat(100))
   spaces = each("", " \t ")
   expect parse(till_titled("{spaces}{title}{spaces}"))[0].puzzle.title == title
-  expect refusal(till_titled("{spaces}{title}{title.char_list()[0]}{spaces}"))
+  expect outcome(() => parse(till_titled("{spaces}{title}{title.char_list()[0]}{spaces}")))
     == "line 2: A title has at most 200 characters."
 }
 
 test "a puzzle has up to five threads, of up to 40 lines with the marked ones" {
-  expect refused_at("{till}\n{copies(3, "thread: t%\nlock m")}") is none
-  expect refused_at("{till}\n{copies(4, "thread: t%\nlock m")}") == 27
+  expect outcome(() => parse("{till}\n{copies(3, "thread: t%\nlock m")}")) == "accepted"
+  expect outcome(() => parse("{till}\n{copies(4, "thread: t%\nlock m")}")).starts_with("line 27:")
 
   line = each("signal ready", "+ signal ready")
-  expect refused_at("{till}\n{copies(36, line)}") is none
-  expect refused_at("{till}\n{copies(37, line)}") == 57
+  expect outcome(() => parse("{till}\n{copies(36, line)}")) == "accepted"
+  expect outcome(() => parse("{till}\n{copies(37, line)}")).starts_with("line 57:")
 }
 
 test "a file has up to 50 puzzles" {
   numbered = till.replace("puzzle: till", "puzzle: till%")
   expect parse(copies(50, numbered)).size == 50
-  expect refused_at(copies(51, numbered)) == 1001
+  expect outcome(() => parse(copies(51, numbered))).starts_with("line 1001:")
 }
 
 test "no jumble of lines can crash the reader, and a refusal names a line of the file" (
@@ -211,5 +214,5 @@ test "no jumble of lines can crash the reader, and a refusal names a line of the
   if junk is some((at, text)) { lines[Int(at) % lines.size] = text }
 
   file = lines.join("\n")
-  if refused_at(file) is some(number) { expect 1 <= number <= file.lines().size }
+  _ = parse(file) catch problem { expect 1 <= problem.line_number <= file.lines().size }
 }

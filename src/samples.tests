@@ -1,4 +1,5 @@
-// Teachers' files that several modules' tests use.
+// Teachers' files for the tests, and the helpers that vary them and read them.
+import ./puzzle_file { Problem }
 
 // The byte order mark that some editors put at the start of each file.
 pub const bom = "\u{feff}"
@@ -123,4 +124,10 @@ pub fn Sketch.file(self) -> Text {
 // The same file with no answer.
 pub fn unmarked(file: Str) -> Text {
   file.lines().filter(line => not line.starts_with("+")).join("\n")
+}
+
+// Says "accepted", or else gives the refusal as a teacher sees it, as in "line 2: …".
+pub fn outcome<T: Owned>(read_file: fn() -> T fails Problem) -> Text {
+  _ = read_file() catch problem { return "line {problem.line_number}: {problem.reason}" }
+  "accepted"
 }

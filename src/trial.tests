@@ -1,9 +1,6 @@
 import ./plain
-import ./samples { Sketch, bom, crowd, ordered_till, shop, sloppy, till, unmarked, with_lines }
-
-fn outcome(text: Str) -> Text {
-  _ = load(text) catch problem { return "{problem.line_number}: {problem.reason}" }
-  "accepted"
+import ./samples {
+  Sketch, bom, crowd, ordered_till, outcome, shop, sloppy, till, unmarked, with_lines,
 }
 
 test "students get the puzzle without its marked lines, whichever answer it had" {
@@ -14,14 +11,14 @@ test "students get the puzzle without its marked lines, whichever answer it had"
 
 const half_answered = with_lines(till, [(17, ""), (20, "")])
 
-expect outcome(half_answered) == """
-  1: A schedule breaks the answer.
+expect outcome(() => load(half_answered)) == """
+  line 1: A schedule breaks the answer.
   PROMISE BROKEN: cash is 25, and should be 30.
   A shortest schedule: step clerk1 clerk1 clerk2 clerk1 clerk1 clerk2
   """
 
-expect outcome(till.replace("  + ", ""))
-  == "1: No schedule breaks this puzzle, so there's nothing to repair."
+expect outcome(() => load(till.replace("  + ", "")))
+  == "line 1: No schedule breaks this puzzle, so there's nothing to repair."
 
 test "a puzzle that fails before anyone takes a step is refused, though its answer is correct" {
   stuck = """
@@ -36,41 +33,45 @@ test "a puzzle that fails before anyone takes a step is refused, though its answ
       wait go
     """
   expect search.search(puzzle_file.parse(stuck)[0].puzzle.program, max_budget) is :correct(_)
-  expect outcome(stuck) == """
-    1: This puzzle fails before anyone takes a step.
+  expect outcome(() => load(stuck)) == """
+    line 1: This puzzle fails before anyone takes a step.
     DEADLOCK: every thread that hasn't finished is blocked.
     """
 }
 
 test "of the reasons to refuse a puzzle, the first that applies is given" {
-  expect outcome(with_lines(till, [(10, "promise: always, cash is 30")]))
-    .starts_with("1: This puzzle fails before anyone takes a step.\nPROMISE BROKEN: cash is 20,")
-  expect outcome(with_lines(till, [(10, ""), (15, "")])).starts_with("1: No schedule breaks")
+  expect outcome(() => load(with_lines(till, [(10, "promise: always, cash is 30")]))).starts_with(
+    "line 1: This puzzle fails before anyone takes a step.\nPROMISE BROKEN: cash is 20,"
+  )
+  expect outcome(() => load(with_lines(till, [(10, ""), (15, "")])))
+    .starts_with("line 1: No schedule breaks")
 }
 
 test "a puzzle is refused if its answer doesn't keep to its own limit on holds" {
-  expect outcome(shop) == "accepted"
+  expect outcome(() => load(shop)) == "accepted"
 
   // No repair could win this one, since a lock has to cover a read and its write.
-  expect outcome("{till}\n{with_lines(shop, [(7, "longest hold: 1")])}") == """
-    21: The answer has a hold that's over the limit.
+  expect outcome(() => load("{till}\n{with_lines(shop, [(7, "longest hold: 1")])}")) == """
+    line 21: The answer has a hold that's over the limit.
     TOO LONG: ann holds m over 2 lines, and the limit is 1.
     """
 
   // This one could be won, but its answer doesn't show that.
-  expect outcome(with_lines(shop, [(21, "r = read price"), (22, "+ unlock m")]))
+  expect outcome(() => load(with_lines(shop, [(21, "r = read price"), (22, "+ unlock m")])))
     .ends_with("\nTOO LONG: bob holds m over 3 lines, and the limit is 2.")
 }
 
 test "an answer's holds are measured after the puzzle is searched, and before the answer is" {
   no_unlock = with_lines(shop, [(14, "")])
-  expect outcome(no_unlock).starts_with("1: The answer has a hold that's over the limit.")
-  expect outcome(with_lines(no_unlock, [(8, "")])).starts_with("1: No schedule breaks")
+  expect outcome(() => load(no_unlock))
+    .starts_with("line 1: The answer has a hold that's over the limit.")
+  expect outcome(() => load(with_lines(no_unlock, [(8, "")])))
+    .starts_with("line 1: No schedule breaks")
 }
 
 test "an answer may be broken by a schedule of no steps" {
-  expect outcome(till.replace("+ lock m", "+ wait ready")) == """
-    1: A schedule breaks the answer.
+  expect outcome(() => load(till.replace("+ lock m", "+ wait ready"))) == """
+    line 1: A schedule breaks the answer.
     DEADLOCK: every thread that hasn't finished is blocked.
     The shortest schedule is empty.
     """
@@ -78,18 +79,20 @@ test "an answer may be broken by a schedule of no steps" {
 
 test "puzzles are tried in order, once the whole file reads well" {
   unanswered = sloppy.replace("+ unlock key", "")
-  expect outcome("{till}\n{sloppy}") == "accepted"
-  expect outcome("{till}\n{unanswered}")
-    .starts_with("21: A schedule breaks the answer.\nLOCK LEFT HELD: ann finished holding key.")
-  expect outcome("{half_answered}\n{unanswered}").starts_with("1: ")
-  expect outcome("{half_answered}\n{sloppy}\n?").starts_with("30: ")
+  expect outcome(() => load("{till}\n{sloppy}")) == "accepted"
+  expect outcome(() => load("{till}\n{unanswered}")).starts_with(
+    "line 21: A schedule breaks the answer.\nLOCK LEFT HELD: ann finished holding key."
+  )
+  expect outcome(() => load("{half_answered}\n{unanswered}")).starts_with("line 1: ")
+  expect outcome(() => load("{half_answered}\n{sloppy}\n?")).starts_with("line 30: ")
 }
 
 test "a search may use 200,000 states, and one that needs more is named" {
-  expect outcome(crowd(17)) == "accepted"
-  expect outcome(crowd(18)) == "1: UNFINISHED: the search of the answer needs over 200,000 states."
-  expect outcome(crowd(38))
-    == "1: UNFINISHED: the search for a schedule that breaks the puzzle needs over 200,000 states."
+  expect outcome(() => load(crowd(17))) == "accepted"
+  expect outcome(() => load(crowd(18)))
+    == "line 1: UNFINISHED: the search of the answer needs over 200,000 states."
+  expect outcome(() => load(crowd(38)))
+    == "line 1: UNFINISHED: the search for a schedule that breaks the puzzle needs over 200,000 states."
 }
 
 test "a random puzzle is accepted or refused as the plain model says" (sketch: Sketch) {
@@ -97,15 +100,15 @@ test "a random puzzle is accepted or refused as the plain model says" (sketch: S
   puzzle = plain.census(puzzle_file.parse(unmarked(file))[0].puzzle.program, max_budget)
   answered = puzzle_file.parse(file)[0].puzzle.program
   answer = plain.census(answered, max_budget)
-  reply = outcome(file)
+  reply = outcome(() => load(file))
   if puzzle.shortest_failure == 0 {
-    expect reply.starts_with("1: This puzzle fails before anyone takes a step.")
+    expect reply.starts_with("line 1: This puzzle fails before anyone takes a step.")
   } else if puzzle.shortest_failure is none {
-    expect reply.starts_with("1: No schedule breaks this puzzle")
+    expect reply.starts_with("line 1: No schedule breaks this puzzle")
   } else if plain.too_long(answered, sketch.longest_hold) is some(refusal) {
-    expect reply == "1: The answer has a hold that's over the limit.\n{refusal}"
+    expect reply == "line 1: The answer has a hold that's over the limit.\n{refusal}"
   } else if answer.shortest_failure is some(steps) {
-    expect reply.starts_with("1: A schedule breaks the answer.")
+    expect reply.starts_with("line 1: A schedule breaks the answer.")
     expect (reply.cut_text(": step ").1 else "").words().count() == steps
   } else {
     expect reply == "accepted"
@@ -137,6 +140,6 @@ test "byte order marks at the starts of lines change neither a file's puzzles no
 
   line_end = if line_end_is_crlf { "\r\n" } else { "\n" }
   (file, marked) = (lines.join(line_end), marked_lines.join(line_end))
-  expect outcome(marked) == outcome(file)
-  if outcome(file) == "accepted" { expect load(marked) == load(file) }
+  expect outcome(() => load(marked)) == outcome(() => load(file))
+  if outcome(() => load(file)) == "accepted" { expect load(marked) == load(file) }
 }
