@@ -1,7 +1,7 @@
 // These tests run the real main on a simulated network and clock.
 import tasks
 import server/scenarios { checkpoint, run_command, send_sigterm, wait, write_bytes }
-import ./samples { bom, sloppy, till, till_named, till_titled, with_lines }
+import ./samples { bom, half_answered_till, sloppy, till, till_named, till_titled, with_line }
 
 fn with_server(scenario: fn()) {
   scenarios.run(main, settings: ["--listen", "127.0.0.1:8090"], scenario)
@@ -108,13 +108,13 @@ fn refusal(file: Str) -> Text {
 
 test "a file that's bad or unreadable is refused, and the server doesn't listen" with scenarios {
   scenarios.run(main, autostart: false, () => {
-    scenarios.write_file("typo.txt", with_lines(till, [(13, "r = read money")]))
+    scenarios.write_file("typo.txt", with_line(till, "r = read cash", "r = read money"))
     expect refusal("typo.txt") == "typo.txt, line 13: This puzzle has no variable called 'money'.\n"
 
     scenarios.write_file("title.txt", till_titled("x".repeat(201)))
     expect refusal("title.txt") == "title.txt, line 2: A title has at most 200 characters.\n"
 
-    scenarios.write_file("half.txt", with_lines(till, [(17, ""), (20, "")]))
+    scenarios.write_file("half.txt", half_answered_till())
     expect refusal("half.txt") == """
       half.txt, line 1: A schedule breaks the answer.
       PROMISE BROKEN: cash is 25, and should be 30.

@@ -1,5 +1,8 @@
 import ./program { Promise }
-import ./samples { bom, outcome, shop, sloppy, till, till_named, till_titled, with_lines }
+import ./samples {
+  bom, line_number, outcome, shop, shop_limited_to, sloppy, till, till_named, till_titled,
+  with_line, without_line,
+}
 
 // Numbers the copies of some text, wherever it has a %.
 fn copies(count: Size, text: Str) -> Text {
@@ -41,10 +44,10 @@ test "indentation, blank lines, comments and Windows line ends are ignored, but 
 
 test "byte order marks that begin a line are ignored, and the line is still counted" {
   marks = bom.repeat(each(1, 2))
-  (between, line_number) = each(("", 21), ("{marks}\n", 22), ("{marks}# Week 2\n", 22))
+  (between, number) = each(("", 21), ("{marks}\n", 22), ("{marks}# Week 2\n", 22))
   two = till_named("two")
   expect parse("{marks}{till}\n{between}{marks}{two}")
-    == parse(till) + [Draft { line_number, puzzle: parse(two)[0].puzzle }]
+    == parse(till) + [Draft { line_number: number, puzzle: parse(two)[0].puzzle }]
 }
 
 expect outcome(() => parse("{bom}{till}\n{bom}{till}"))
@@ -52,10 +55,10 @@ expect outcome(() => parse("{bom}{till}\n{bom}{till}"))
 
 test "a byte order mark anywhere else is a character like any other" {
   expect outcome(() => parse(till_named("ti{bom}ll"))).starts_with("line 1:")
-  expect outcome(() => parse(with_lines(till, [
-    (13, each("  {bom}r = read cash", "r = read cash{bom}")),
-  ]))).starts_with("line 13:")
-  expect parse(with_lines(till, [(3, "story: {bom}A{bom}")]))[0].puzzle.story == "{bom}A{bom}"
+
+  marked_read = with_line(till, "r = read", each("  {bom}r = read cash", "r = read cash{bom}"))
+  expect outcome(() => parse(marked_read)).starts_with("line {line_number(till, "r = read")}:")
+  expect parse(with_line(till, "story:", "story: {bom}A{bom}"))[0].puzzle.story == "{bom}A{bom}"
 }
 
 test "the headings come in any order" {
@@ -66,7 +69,7 @@ test "the headings come in any order" {
 
 test "repeating a story, a hint or a lesson adds a line to it" {
   more = "story:\nlesson: L\nattack hint: A\nstory: # thread: S\nrepair hint: R\nthread: clerk1"
-  puzzle = parse(with_lines(till, [(11, more)]))[0].puzzle
+  puzzle = parse(with_line(till, "thread: clerk1", more))[0].puzzle
   expect puzzle.story == "Each clerk adds 5.\n\n# thread: S"
   expect puzzle.attack_hint == "Let both look first.\nA"
   expect puzzle.repair_hint == "Take turns.\nR"
@@ -74,52 +77,56 @@ test "repeating a story, a hint or a lesson adds a line to it" {
 }
 
 test "a bad line is refused at that line" {
-  cases: List<(Int, Str)> = [
-    (1, "puzzle: counter"),
-    (1, "puzzle: 9"),
-    (1, "title: Too soon"),
-    (2, "title:"),
-    (2, "titel: Two clerks"),
-    (3, "title: Again"),
-    (3, "lock m"),
-    (7, "variable: cash"),
-    (7, "variable: cash = -301"),
-    (8, "lock: cash"),
-    (8, "lock: m n"),
-    (9, "semaphore: m = 0"),
-    (9, "semaphore: ready = 51"),
-    (10, "promise: at the end, m is 30"),
-    (11, "thread: undo"),
-    (11, "thread: ready"),
-    (12, "+ write cash = 0"),
-    (13, "r = read money"),
-    (14, "write cash = r + 301"),
-    (15, "lock: n"),
-    (15, "story: r = read cash"),
-    (16, "thread: clerk1"),
-    (16, "thred: clerk2"),
+  // Each case has the start of one of the till's lines, and what's put in its place.
+  cases: List<(Str, Str)> = [
+    ("puzzle:", "puzzle: counter"),
+    ("puzzle:", "puzzle: 9"),
+    ("puzzle:", "title: Too soon"),
+    ("title:", "title:"),
+    ("title:", "titel: Two clerks"),
+    ("story:", "title: Again"),
+    ("story:", "lock m"),
+    ("variable:", "variable: cash"),
+    ("variable:", "variable: cash = -301"),
+    ("lock:", "lock: cash"),
+    ("lock:", "lock: m n"),
+    ("semaphore:", "semaphore: m = 0"),
+    ("semaphore:", "semaphore: ready = 51"),
+    ("promise:", "promise: at the end, m is 30"),
+    ("thread: clerk1", "thread: undo"),
+    ("thread: clerk1", "thread: ready"),
+    ("+ lock m", "+ write cash = 0"),
+    ("r = read", "r = read money"),
+    ("write", "write cash = r + 301"),
+    ("+ unlock m", "lock: n"),
+    ("+ unlock m", "story: r = read cash"),
+    ("thread: clerk2", "thread: clerk1"),
+    ("thread: clerk2", "thred: clerk2"),
   ]
 
-  for (number, text) in cases {
-    expect outcome(() => parse(with_lines(till, [(number, text)]))).starts_with("line {number}:")
+  for (start, text) in cases {
+    expect outcome(() => parse(with_line(till, start, text)))
+      .starts_with("line {line_number(till, start)}:")
   }
 }
 
 test "a puzzle may limit its holds to between 1 and 40 lines, and that's its own limit alone" {
   limit = each(1, 2, 40)
-  file = with_lines(shop, [(7, "longest hold: {limit}")])
+  file = shop_limited_to("{limit}")
   expect parse("{file}\n{till}").map(draft => draft.puzzle.longest_hold) == [some(limit), none]
   expect outcome(() => parse("{file}\n{shop.replace("shop", "stall")}")) == "accepted"
 }
 
 test "a bad limit on holds, a second one or one among the threads is refused at that line" {
   word = each("0", "41", "two", "-1", "", "2 lines", "99999999999999999999")
-  expect outcome(() => parse(with_lines(shop, [(7, "longest hold: {word}")])))
-    .starts_with("line 7:")
-  expect outcome(() => parse(with_lines(shop, [(6, "longest hold: {each(2, 3)}")])))
-    .starts_with("line 7:")
-  expect outcome(() => parse(with_lines(shop, [(7, ""), (10, "longest hold: 2")])))
-    .starts_with("line 10:")
+  at_limit = "line {line_number(shop, "longest hold:")}:"
+  expect outcome(() => parse(shop_limited_to(word))).starts_with(at_limit)
+
+  with_earlier_limit = with_line(shop, "lock: n", "longest hold: {each(2, 3)}")
+  expect outcome(() => parse(with_earlier_limit)).starts_with(at_limit)
+
+  in_thread = with_line(without_line(shop, "longest hold:"), "r = read", "longest hold: 2")
+  expect outcome(() => parse(in_thread)).starts_with("line {line_number(shop, "r = read")}:")
 }
 
 test "a thread can't be called free or have a command's name, but anything else can" {
@@ -140,26 +147,33 @@ test "two puzzles can't share a name, but the things in them can" {
 
 test "what's missing is reported where its part begins" {
   expect outcome(() => parse(each("", "\n# Nothing yet\n"))).starts_with("line 1:")
-  expect outcome(() => parse("\n" + with_lines(till, [(2, "")]))).starts_with("line 2:")
-  expect outcome(() => parse("\n" + with_lines(till, [(16, "")]))).starts_with("line 2:")
+  expect outcome(() => parse("\n" + without_line(till, "title:"))).starts_with("line 2:")
+  expect outcome(() => parse("\n" + without_line(till, "thread: clerk2"))).starts_with("line 2:")
   expect outcome(() => parse("{till}\npuzzle: bare\ntitle: Bare")).starts_with("line 21:")
-  expect outcome(() => parse(with_lines(till, [(13, ""), (14, "")]))).starts_with("line 11:")
+
+  only_marked = without_line(without_line(till, "r = read"), "write")
+  expect outcome(() => parse(only_marked))
+    .starts_with("line {line_number(till, "thread: clerk1")}:")
   expect outcome(() => parse("{till}\nthread: idle")).starts_with("line 21:")
 }
 
 test "of several problems, the first is named" {
-  expect outcome(() => parse(with_lines(till, [(9, "?"), (13, "?")]))).starts_with("line 9:")
-  expect outcome(() => parse(with_lines(till, [(2, ""), (13, "?")]))).starts_with("line 1:")
-  expect outcome(() => parse(with_lines(till, [(3, "promise: always, money is 0"), (5, "?")])))
-    .starts_with("line 3:")
+  bad_read = with_line(till, "r = read", "?")
+  expect outcome(() => parse(with_line(bad_read, "semaphore:", "?")))
+    .starts_with("line {line_number(till, "semaphore:")}:")
+  expect outcome(() => parse(without_line(bad_read, "title:"))).starts_with("line 1:")
+
+  bad_promise = with_line(till, "story:", "promise: always, money is 0")
+  expect outcome(() => parse(with_line(bad_promise, "repair hint:", "?")))
+    .starts_with("line {line_number(bad_promise, "promise:")}:")
 
   // These promises are about variables that the teacher did declare.
-  expect outcome(() => parse(with_lines(till, [
-    (3, "promise: always, cash is 0"),
-    (7, "variable: cash"),
-  ]))).starts_with("line 7:")
-  fifth = "promise: always, v4 is 0\n" + copies(5, "variable: v% = 0")
-  expect outcome(() => parse(with_lines(till, [(3, fifth)]))).starts_with("line 8:")
+  early_promise = with_line(till, "story:", "promise: always, cash is 0")
+  expect outcome(() => parse(with_line(early_promise, "variable:", "variable: cash")))
+    .starts_with("line {line_number(till, "variable:")}:")
+
+  fifth = with_line(till, "story:", "promise: always, v4 is 0\n" + copies(5, "variable: v% = 0"))
+  expect outcome(() => parse(fifth)).starts_with("line {line_number(fifth, "variable: v4")}:")
 }
 
 test "each limit on headings can be reached, and the line that passes it is refused" {
@@ -170,10 +184,11 @@ test "each limit on headings can be reached, and the line that passes it is refu
     (2, "semaphore: s% = 50"),
     (4, "promise: always, cash is %"),
   )
-  expect outcome(() => parse(with_lines(till, [(11, "{copies(limit - 1, text)}\nthread: t")])))
-    == "accepted"
-  expect outcome(() => parse(with_lines(till, [(11, "{copies(limit, text)}\nthread: t")])))
-    .starts_with("line {10 + limit}:")
+  full = with_line(till, "thread:", "{copies(limit - 1, text)}\nthread: t")
+  expect outcome(() => parse(full)) == "accepted"
+
+  over = with_line(till, "thread:", "{copies(limit, text)}\nthread: t")
+  expect outcome(() => parse(over)).starts_with("line {line_number(over, "thread:") - 1}:")
 }
 
 test "a title has up to 200 code points, without the spaces around it" {

@@ -40,7 +40,7 @@ pub const sloppy = """
     unlock key
   """
 
-// Its line 7 limits holds, and its answer is just within that.
+// It limits holds, and its answer is just within the limit.
 pub const shop = """
   puzzle: shop
   title: Mind the queue
@@ -66,20 +66,52 @@ pub const shop = """
     r = read price
   """
 
-// Puts some text in place of each of these lines, which are numbered from 1.
-pub fn with_lines(file: Str, changes: [(Int, Str)]) -> Text {
+// The number of the first line that begins with `start`, after any indentation. With `below`, it's
+// the first from the line that begins with that.
+pub fn line_number(file: Str, start: Str, below: Str = "") -> Int {
+  lines = file.lines().map(line => line.trim())
+  top = lines.find_where(line => line.starts_with(below)) else panic("no line to look below")
+  1 + top + (lines[top..].find_where(line => line.starts_with(start)) else panic("no such line"))
+}
+
+// Puts some text in place of the line that `line_number` finds.
+pub fn with_line(file: Str, start: Str, text: Str, below: Str = "") -> Text {
   var lines = file.lines()
-  for (number, text) in changes { lines[number - 1] = text }
+  lines[line_number(file, start, below) - 1] = text
   lines.join("\n")
 }
 
-pub fn till_named(name: Str) -> Text { with_lines(till, [(1, "puzzle: {name}")]) }
+// Leaves the line blank, so that the others keep their numbers.
+pub fn without_line(file: Str, start: Str, below: Str = "") -> Text {
+  with_line(file, start, "", below)
+}
 
-pub fn till_titled(title: Str) -> Text { with_lines(till, [(2, "title: {title}")]) }
+pub fn till_named(name: Str) -> Text { with_line(till, "puzzle:", "puzzle: {name}") }
+
+pub fn till_titled(title: Str) -> Text { with_line(till, "title:", "title: {title}") }
+
+pub fn shop_limited_to(limit: Str) -> Text {
+  with_line(shop, "longest hold:", "longest hold: {limit}")
+}
+
+// The till, with an answer in which only clerk1 takes the lock.
+pub fn half_answered_till() -> Text {
+  no_lock = without_line(till, "+ lock m", below: "thread: clerk2")
+  without_line(no_lock, "+ unlock m", below: "thread: clerk2")
+}
 
 // The till, with an answer that orders the clerks by the semaphore.
 pub fn ordered_till() -> Text {
-  with_lines(till, [(12, ""), (15, "+ signal ready"), (17, "+ wait ready"), (20, "")])
+  till.cut_text("thread:").0 + """
+    thread: clerk1
+      r = read cash
+      write cash = r + 5
+      + signal ready
+    thread: clerk2
+      + wait ready
+      r = read cash
+      write cash = r + 5
+    """
 }
 
 // Its answer has 10,000 states for each of ann's reads, and 30,000 more.

@@ -2,7 +2,8 @@ import tasks
 import ./plain_game { PlainGame }
 import ./puzzle_file
 import ./samples {
-  Sketch, crowd, ordered_till, shop, sloppy, till, till_named, till_titled, unmarked, with_lines,
+  Sketch, crowd, ordered_till, shop, shop_limited_to, sloppy, till, till_named, till_titled,
+  unmarked, with_line, without_line,
 }
 import ./search
 import ./trial
@@ -573,8 +574,10 @@ test "however long a line of an accepted file is, no reply has to carry it more 
   letter: Char,
   visits: List<Visit>,
 ) {
-  (number, padding) = (each(1..=20), "{letter}".repeat(each(100, 50_000)))
-  long_till = with_lines(till, [(number, till.lines()[number - 1] + padding)])
+  var till_lines = till.lines().map(line => copy line)
+  (at, padding) = (each(0..till_lines.size), "{letter}".repeat(each(100, 50_000)))
+  till_lines[at] += padding
+  long_till = till_lines.join("\n")
   offered = with_file("{long_till}\n{till_named("two")}\n{till_named("three")}") catch _ { return }
 
   var lines = List<Text>()
@@ -638,7 +641,7 @@ test "a puzzle needs no story, hint, lesson or promise, and no reply speaks of t
 }
 
 test "a hint for one stage isn't given in the other" {
-  offered = with_file(with_lines(till, [(4, each("", "attack hint:"))]))
+  offered = with_file(with_line(till, "attack hint:", each("", "attack hint:")))
   var session = new(offered)
   expect session.say("play till\nhint") == "There's no hint for this one."
   expect session.say("clerk1 clerk2 clerk1 clerk2\nhint") == "Take turns."
@@ -807,8 +810,8 @@ test "a limit changes no reply but a defend that the plain model calls too long"
   starts_repaired: Bool,
   moves: List<Move>,
 ) {
-  limited = trial.load(with_lines(shop, [(7, "longest hold: {limit}")]))
-  unlimited = trial.load(with_lines(shop, [(7, "")]))
+  limited = trial.load(shop_limited_to("{limit}"))
+  unlimited = trial.load(without_line(shop, "longest hold:"))
   program = unlimited[0].program
 
   var lines: List<Text> = ["step a a b b a a b b"]

@@ -1,6 +1,7 @@
 import ./plain
 import ./samples {
-  Sketch, bom, crowd, ordered_till, outcome, shop, sloppy, till, unmarked, with_lines,
+  Sketch, bom, crowd, half_answered_till, ordered_till, outcome, shop, shop_limited_to, sloppy,
+  till, unmarked, with_line, without_line,
 }
 
 test "students get the puzzle without its marked lines, whichever answer it had" {
@@ -9,9 +10,7 @@ test "students get the puzzle without its marked lines, whichever answer it had"
   expect load(ordered_till()) == load(till)
 }
 
-const half_answered = with_lines(till, [(17, ""), (20, "")])
-
-expect outcome(() => load(half_answered)) == """
+expect outcome(() => load(half_answered_till())) == """
   line 1: A schedule breaks the answer.
   PROMISE BROKEN: cash is 25, and should be 30.
   A shortest schedule: step clerk1 clerk1 clerk2 clerk1 clerk1 clerk2
@@ -40,10 +39,13 @@ test "a puzzle that fails before anyone takes a step is refused, though its answ
 }
 
 test "of the reasons to refuse a puzzle, the first that applies is given" {
-  expect outcome(() => load(with_lines(till, [(10, "promise: always, cash is 30")]))).starts_with(
+  broken_at_once = with_line(till, "promise:", "promise: always, cash is 30")
+  expect outcome(() => load(broken_at_once)).starts_with(
     "line 1: This puzzle fails before anyone takes a step.\nPROMISE BROKEN: cash is 20,"
   )
-  expect outcome(() => load(with_lines(till, [(10, ""), (15, "")])))
+
+  bad_answer = without_line(till, "+ unlock m")
+  expect outcome(() => load(without_line(bad_answer, "promise:")))
     .starts_with("line 1: No schedule breaks")
 }
 
@@ -51,21 +53,22 @@ test "a puzzle is refused if its answer doesn't keep to its own limit on holds" 
   expect outcome(() => load(shop)) == "accepted"
 
   // No repair could win this one, since a lock has to cover a read and its write.
-  expect outcome(() => load("{till}\n{with_lines(shop, [(7, "longest hold: 1")])}")) == """
+  expect outcome(() => load("{till}\n{shop_limited_to("1")}")) == """
     line 21: The answer has a hold that's over the limit.
     TOO LONG: ann holds m over 2 lines, and the limit is 1.
     """
 
   // This one could be won, but its answer doesn't show that.
-  expect outcome(() => load(with_lines(shop, [(21, "r = read price"), (22, "+ unlock m")])))
+  late_unlock = without_line(shop, "+ unlock m", below: "thread: bob") + "\n+ unlock m"
+  expect outcome(() => load(late_unlock))
     .ends_with("\nTOO LONG: bob holds m over 3 lines, and the limit is 2.")
 }
 
 test "an answer's holds are measured after the puzzle is searched, and before the answer is" {
-  no_unlock = with_lines(shop, [(14, "")])
+  no_unlock = without_line(shop, "+ unlock m")
   expect outcome(() => load(no_unlock))
     .starts_with("line 1: The answer has a hold that's over the limit.")
-  expect outcome(() => load(with_lines(no_unlock, [(8, "")])))
+  expect outcome(() => load(without_line(no_unlock, "promise:")))
     .starts_with("line 1: No schedule breaks")
 }
 
@@ -83,8 +86,8 @@ test "puzzles are tried in order, once the whole file reads well" {
   expect outcome(() => load("{till}\n{unanswered}")).starts_with(
     "line 21: A schedule breaks the answer.\nLOCK LEFT HELD: ann finished holding key."
   )
-  expect outcome(() => load("{half_answered}\n{unanswered}")).starts_with("line 1: ")
-  expect outcome(() => load("{half_answered}\n{sloppy}\n?")).starts_with("line 30: ")
+  expect outcome(() => load("{half_answered_till()}\n{unanswered}")).starts_with("line 1: ")
+  expect outcome(() => load("{half_answered_till()}\n{sloppy}\n?")).starts_with("line 30: ")
 }
 
 test "a search may use 200,000 states, and one that needs more is named" {
