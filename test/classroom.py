@@ -2,34 +2,13 @@
 """Runs the built server for a class who all ask for the largest search at once."""
 import os
 import re
-import socket
-import subprocess
 import time
 from concurrent.futures import ThreadPoolExecutor
 
-PORT = int(os.environ["PORT"])
+from harness import Student, serving
+
 CLASS_SIZE = int(os.environ.get("CLASS_SIZE", "40"))
 THREADS = ["ann", "bob", "cy", "dee", "eve"]
-
-
-class Student:
-    def __init__(self):
-        self.socket = socket.create_connection(("127.0.0.1", PORT), timeout=100)
-        self.receive()
-
-    def receive(self):
-        reply = b""
-        while not re.search(rb"/(break|repair)> $", reply):
-            chunk = self.socket.recv(65536)
-            assert chunk, f"the server hung up after {reply!r}"
-            reply += chunk
-        return reply.decode()
-
-    def say(self, *lines):
-        for line in lines:
-            self.socket.sendall(line.encode() + b"\n")
-            reply = self.receive()
-        return reply
 
 
 def student_with_longest_program():
@@ -86,15 +65,7 @@ def check_class():
     assert slowest < 5
 
 
-server = subprocess.Popen(
-    [os.environ["PROGRAM"], "--listen", f"127.0.0.1:{PORT}"], stdout=subprocess.PIPE
-)
-try:
-    assert server.stdout.readline().startswith(b"listening on")
+with serving():
     check_longest_counterexample()
     check_pasted_lines()
     check_class()
-    server.terminate()
-    assert server.wait(10) == 0
-finally:
-    server.kill()

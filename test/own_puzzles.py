@@ -1,12 +1,10 @@
 #!/usr/bin/env python3
 """Runs the built server on the largest file of puzzles, and plays those that go to the limits."""
-import os
 import re
-import socket
-import subprocess
 import time
 
-PORT = int(os.environ["PORT"])
+from harness import Student, refusal, serving
+
 THREADS = [f"long_thread{n}" for n in range(5)]
 VARIABLES = [f"long_number{n}" for n in range(4)]
 LOCKS = [f"longest_key{n}" for n in range(8)]
@@ -76,65 +74,21 @@ thread: clerk1
 {clerk}"""
 
 
-def start(text):
-    with open("puzzles.txt", "w", encoding="utf-8") as file:
-        file.write(text)
-    return subprocess.Popen(
-        [os.environ["PROGRAM"], "--listen", f"127.0.0.1:{PORT}", "--puzzles", "puzzles.txt"],
-        stdout=subprocess.PIPE,
-        stderr=subprocess.PIPE,
-    )
-
-
-class Student:
-    def __init__(self):
-        self.socket = socket.create_connection(("127.0.0.1", PORT), timeout=100)
-        self.receive()
-
-    def receive(self):
-        reply = bytearray()
-        while not reply.endswith((b"/break> ", b"/repair> ")):
-            chunk = self.socket.recv(1 << 20)
-            assert chunk, f"the server hung up after {reply[-200:]!r}"
-            reply += chunk
-        return reply.decode()
-
-    def say(self, *lines):
-        for line in lines:
-            self.socket.sendall(line.encode() + b"\n")
-            reply = self.receive()
-        return reply
-
-
 def check_longest_refusal():
-    server = start(late())
-    try:
-        output, errors = server.communicate(timeout=100)
-    finally:
-        server.kill()
-    assert (server.returncode, output) == (1, b""), errors
+    errors = refusal(late())
     assert errors.startswith(b"puzzles.txt, line 1: A schedule breaks the answer.\n"), errors
     assert len(re.search(rb"step (.*)", errors).group(1).split()) == 200, errors
 
 
 def check_title_too_long():
     tills = "".join(till(f"p{n}", "Two clerks, one till") for n in range(49))
-    server = start(tills + till("till", "x" * 700_000))
-    try:
-        assert server.stdout.readline() == b"", "the file was accepted"
-        assert server.wait(10) == 1
-        errors = server.stderr.read()
-        assert errors == b"puzzles.txt, line 982: A title has at most 200 characters.\n", errors
-    finally:
-        server.kill()
-        server.wait()
+    errors = refusal(tills + till("till", "x" * 700_000))
+    assert errors == b"puzzles.txt, line 982: A title has at most 200 characters.\n", errors
 
 
 def check_longest_list():
     title = "\u00e9" * 200
-    server = start("".join(till(f"p{n}", title) for n in range(50)))
-    try:
-        assert server.stdout.readline().startswith(b"listening on"), server.stderr.read()
+    with serving("".join(till(f"p{n}", title) for n in range(50))):
         student = Student()
         for n in range(50):
             student.say(f"play p{n}", "clerk1 clerk2 clerk1 clerk2")
@@ -142,15 +96,10 @@ def check_longest_list():
         assert len(rows) == 58, rows
         assert all(row.endswith(f"  {title}  broken") for row in rows[8:]), rows
         assert student.say("show").startswith(f"Puzzle 58 of 58: {title}\n")
-    finally:
-        server.kill()
-        server.wait()
 
 
 def check_longest_hold():
-    server = start(grip())
-    try:
-        assert server.stdout.readline().startswith(b"listening on"), server.stderr.read()
+    with serving(grip()):
         student = Student()
         assert "may cover at most 38 of the puzzle's lines.\n" in student.say("play grip")
         student.say(f"step {THREADS[0]}", f"add {THREADS[0]} 2 unlock {LOCKS[1]}")
@@ -160,9 +109,6 @@ def check_longest_hold():
             "grip/repair> "
         )
         assert student.say(f"remove {THREADS[4]} 1", "defend 200000").startswith("CORRECT")
-    finally:
-        server.kill()
-        server.wait()
 
 
 def check_largest_value(student):
@@ -194,15 +140,9 @@ check_longest_list()
 check_longest_hold()
 began = time.monotonic()
 wordy = crowd("wordy").replace("title:", f"lesson: {LESSON}\n" * LESSON_LINES + "title:")
-server = start(climb() + wordy + "".join(crowd(f"crowd{n}") for n in range(48)))
-try:
-    assert server.stdout.readline().startswith(b"listening on"), server.stderr.read()
+with serving(climb() + wordy + "".join(crowd(f"crowd{n}") for n in range(48))):
     print(f"50 puzzles were tried in {time.monotonic() - began:.2f} s")
     student = Student()
     check_largest_value(student)
     check_largest_search(student)
     check_long_lesson(student)
-    server.terminate()
-    assert server.wait(10) == 0
-finally:
-    server.kill()
