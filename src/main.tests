@@ -33,6 +33,46 @@ test "a line that's too long is skipped whole" with scenarios {
   })
 }
 
+test "a line may have 4,096 bytes, without its line end" with scenarios {
+  line_end = each("\n", "\r\n")
+  hint = "What if both threads read before either of them writes?\n\ncounter/break> "
+  with_server(() => {
+    _ = receive("a")
+    expect send("a", " ".repeat(4092) + "hint{line_end}") == hint
+    expect send("a", " ".repeat(4093) + "hint{line_end}")
+      == "That line is too long.\n\ncounter/break> "
+    expect send("a", "hint{line_end}") == hint
+  })
+}
+
+test "? is the same as help, and exit is the same as quit" with scenarios {
+  with_server(() => {
+    _ = receive("a")
+    help = send("a", "help\n")
+    expect help.starts_with("Puzzles\n") and send("a", "?\n") == help
+
+    reply = write_bytes("a", "exit\n", 1s)
+    expect reply.bytes() == "Goodbye.\n"
+    expect reply.is_closed()
+  })
+}
+
+test "an HTTP request closes a connection only if it's the first line" with scenarios {
+  request = "GET / HTTP/1.1" + each("\n", "\r\n")
+  with_server(() => {
+    _ = receive("browser")
+    reply = write_bytes("browser", request, 1s)
+    expect reply.bytes().is_empty()
+    expect reply.is_closed()
+
+    _ = receive("a")
+    _ = send("a", "show\n")
+    expect send("a", request)
+      == "I don't know that command. Type help to see them all.\n\ncounter/break> "
+    expect send("a", "a b a b\n").ends_with("counter/repair> ")
+  })
+}
+
 test "a student may think for most of an hour, but not for longer" with scenarios {
   with_server(() => {
     _ = receive("a")
@@ -145,6 +185,23 @@ test "an option that's given twice is refused by name, and the server doesn't li
     result = run_command(arguments)
     expect result.exit_code == 2 and result.stdout == ""
     expect result.stderr.contains(option)
+  })
+}
+
+test "the server has to be told where to listen" with scenarios {
+  scenarios.run(main, autostart: false, () => {
+    result = run_command("")
+    expect result.exit_code == 2 and result.stdout == ""
+    expect result.stderr.contains("--listen")
+  })
+}
+
+test "on a port that's in use, the server exits and doesn't say that it's listening"
+    with scenarios {
+  with_server(() => {
+    result = run_command("--listen 127.0.0.1:8090")
+    expect result.exit_code == 1 and result.stdout == ""
+    expect not result.stderr.contains("listening on")
   })
 }
 

@@ -132,7 +132,8 @@ test "a bad limit on holds, a second one or one among the threads is refused at 
 test "a thread can't be called free or have a command's name, but anything else can" {
   commands = "help list play show hint step undo restart add wrap remove clear defend quit exit"
   for name in "free {commands}".words() {
-    expect outcome(() => parse(till.replace("clerk2", name))).starts_with("line 16:")
+    expect outcome(() => parse(till.replace("clerk2", name)))
+      == "line 16: A thread can't be called {name}."
     for other in ["ready", "cash", "till"] {
       expect outcome(() => parse(till.replace(other, name))) == "accepted"
     }
@@ -201,19 +202,32 @@ test "a title has up to 200 code points, without the spaces around it" {
     == "line 2: A title has at most 200 characters."
 }
 
+test "a no-break space is part of a title, and counts toward its length" {
+  longest = "x".repeat(199) + "\u{a0}"
+  expect parse(till_titled(longest))[0].puzzle.title == longest
+  expect outcome(() => parse(till_titled("x{longest}")))
+    == "line 2: A title has at most 200 characters."
+}
+
+test "a third semaphore is refused in words that give the limit" {
+  three = with_line(till, "lock: m", "lock: m\nsemaphore: s = 0\nsemaphore: t = 0")
+  expect outcome(() => parse(three)) == "line 11: A puzzle has at most 2 semaphores."
+}
+
 test "a puzzle has up to five threads, of up to 40 lines with the marked ones" {
   expect outcome(() => parse("{till}\n{copies(3, "thread: t%\nlock m")}")) == "accepted"
   expect outcome(() => parse("{till}\n{copies(4, "thread: t%\nlock m")}")).starts_with("line 27:")
 
   line = each("signal ready", "+ signal ready")
   expect outcome(() => parse("{till}\n{copies(36, line)}")) == "accepted"
-  expect outcome(() => parse("{till}\n{copies(37, line)}")).starts_with("line 57:")
+  expect outcome(() => parse("{till}\n{copies(37, line)}"))
+    == "line 57: A thread has at most 40 lines."
 }
 
 test "a file has up to 50 puzzles" {
-  numbered = till.replace("puzzle: till", "puzzle: till%")
+  numbered = till.replace("puzzle: till", "puzzle: p%")
   expect parse(copies(50, numbered)).size == 50
-  expect outcome(() => parse(copies(51, numbered))).starts_with("line 1001:")
+  expect outcome(() => parse(copies(51, numbered))) == "line 1001: A file has at most 50 puzzles."
 }
 
 test "no jumble of lines can crash the reader, and a refusal names a line of the file" (

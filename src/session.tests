@@ -244,6 +244,15 @@ test "a repair counts as defended after a whole search, and until it's edited" {
   expect not session.say("list").contains("defended")
 }
 
+test "a line past the thread's end can't be removed, and the repair is as it was" {
+  var session = new()
+  expect session.say("a b a b\nwrap ann 1 2 m\nwrap bob 1 2 m\nremove ann 5")
+    == "That isn't among the thread's lines. Type show to see them."
+  expect session.say("defend 1")
+    .starts_with("UNFINISHED: I stopped at my budget of 1 state, with more left to check.")
+  expect session.say("defend").starts_with("CORRECT: I checked all 17 reachable states")
+}
+
 test "a search that's called off is unfinished, however good the repair is" {
   var session = new()
   _ = session.say("a b a b\n" + each("wrap a 1 2 m", "wrap a 1 2 m\nwrap b 1 2 m"))
@@ -558,6 +567,13 @@ test "a teacher's puzzle follows the eight, and plays by the same rules" {
 }
 
 expect transcript(ordered_till(), till_dialogue) == transcript(till, till_dialogue)
+
+test "a promise may count a variable twice" {
+  offered = with_file(with_line(till, "promise:", "promise: at the end, cash + cash is 60"))
+  var session = new(offered)
+  expect session.say("play till\nclerk1 clerk2 clerk1 clerk2")
+    .contains("\nPROMISE BROKEN: cash + cash is 50, and should be 60.\n")
+}
 
 test "list shows the longest title whole" {
   title = each("x", "\u{e9}").repeat(200)
