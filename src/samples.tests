@@ -123,7 +123,7 @@ pub fn crowd(reads: Size) -> Text {
 }
 
 // Most of these come with their own answer, so that many random puzzles are accepted.
-table Piece    | lines: Str                    | gain: Int {
+table Snippet  | lines: Str                    | gain: Int {
   guarded_race | "+ lock m; r = read x; write x = r + 1; + unlock m" | 1
   race         | "r = read x; write x = r + 1" | 1
   no_unlock    | "lock m; + unlock m"          | 0
@@ -133,21 +133,21 @@ table Piece    | lines: Str                    | gain: Int {
   look         | "r = read x"                  | 0
 }
 
-type Pieces = List<Piece> where 1 <= it.size <= 2
+type Snippets = List<Snippet> where 1 <= it.size <= 2
 type SmallLimit = Int where 1 <= it <= 4
-type Threads = List<Pieces> where 2 <= it.size <= 4
+type SnippetThreads = List<Snippets> where 2 <= it.size <= 4
 
 // A random puzzle that reads well. Its threads' names have clashing first letters.
-pub data Sketch { threads: Threads, has_promise: Bool, longest_hold: SmallLimit? }
+pub data Sketch { threads: SnippetThreads, has_promise: Bool, longest_hold: SmallLimit? }
 
 pub fn Sketch.file(self) -> Text {
   var file = "puzzle: sketch\ntitle: A sketch\nvariable: x = 0\nlock: m\nsemaphore: s = 0\n"
-  total = @threads.sum(pieces => pieces.sum(piece => piece.gain))
+  total = @threads.sum(snippets => snippets.sum(snippet => snippet.gain))
   if @has_promise { file += "promise: at the end, x is {total}\n" }
   if @longest_hold is some(limit) { file += "longest hold: {limit}\n" }
-  for id, pieces in @threads {
+  for id, snippets in @threads {
     file += "thread: {["ann", "bob", "a", "bea"][id]}\n"
-    for piece in pieces { file += piece.lines.replace("; ", "\n") + "\n" }
+    for snippet in snippets { file += snippet.lines.replace("; ", "\n") + "\n" }
   }
 
   file

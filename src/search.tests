@@ -37,10 +37,10 @@ test "a failure that lies beyond the budget leaves the search unfinished" {
   expect search(counting([racy, racy], 2), 5) == :unfinished(5)
 }
 
-// The model tries every whole schedule, with no budget and no merging of states.
-type Census { states: Set<State> = Set(), shortest_failure: Int? = none }
+// What's seen by trying every whole schedule, with no budget and no merging of states.
+type Walk { states: Set<State> = Set(), shortest_failure: Int? = none }
 
-fn Census.visit(edit self, program: Program, state: State, depth: Int) {
+fn Walk.visit(edit self, program: Program, state: State, depth: Int) {
   @states.add(state)
   if failure(program, state) is not none {
     @shortest_failure = min(@shortest_failure else depth, depth)
@@ -52,7 +52,7 @@ fn Census.visit(edit self, program: Program, state: State, depth: Int) {
 }
 
 // With so few names and values, random threads often meet.
-type Piece =
+type Op =
   | read_x
   | add_x
   | take_x
@@ -65,10 +65,10 @@ type Piece =
   | wait
   | signal
 
-type Pieces = List<Piece> where it.size <= 3
+type Ops = List<Op> where it.size <= 3
 type SmallBudget = Int where 1 <= it <= 100
 
-table instruction_of(piece: Piece) -> Instruction {
+table instruction_of(op: Op) -> Instruction {
   :read_x   => :read(0)
   :add_x    => :write(0, :register_plus(1))
   :take_x   => :write_if_positive(0, :register_plus(-1))
@@ -82,30 +82,26 @@ table instruction_of(piece: Piece) -> Instruction {
   :signal   => :sync(:signal(0))
 }
 
-test "agrees with trying every schedule" (
-  threads: [Pieces; 3],
-  is_strict: Bool,
-  budget: SmallBudget,
-) {
-  var program = counting(threads.map(pieces => pieces.map(piece => instruction_of(piece))), 1)
+test "agrees with trying every schedule" (threads: [Ops; 3], is_strict: Bool, budget: SmallBudget) {
+  var program = counting(threads.map(ops => ops.map(op => instruction_of(op))), 1)
   if not is_strict { program.promises[0].relation = :at_most }
-  var census = Census {}
-  census.visit(program, start(program), 0)
+  var walk = Walk {}
+  walk.visit(program, start(program), 0)
 
   verdict = search(program, max_budget)
-  if census.shortest_failure is some(steps) {
+  if walk.shortest_failure is some(steps) {
     expect verdict is :broken(schedule, _) and schedule.size == steps
   } else {
-    expect verdict == :correct(census.states.size)
+    expect verdict == :correct(walk.states.size)
   }
 
   // A smaller budget gives the same verdict, unless there really were more states than it allows.
   limited = search(program, budget)
-  expect limited == verdict or (limited == :unfinished(budget) and census.states.size > budget)
+  expect limited == verdict or (limited == :unfinished(budget) and walk.states.size > budget)
 }
 
 type Small = i16 where 0 <= it <= 2
-type Threads = List<Pieces> where it.size <= max_threads
+type OpThreads = List<Ops> where it.size <= max_threads
 
 // Everything about a random program but its threads.
 data Setting {
@@ -118,9 +114,8 @@ data Setting {
   permits: Small,
 }
 
-fn program_with(threads: [Pieces], setting: Setting) -> Program {
-  var program =
-    counting(threads.map(pieces => pieces.map(piece => instruction_of(piece))), setting.bound)
+fn program_with(threads: [Ops], setting: Setting) -> Program {
+  var program = counting(threads.map(ops => ops.map(op => instruction_of(op))), setting.bound)
   program.promises[0].timing = setting.timing
   program.promises[0].relation = setting.relation
   if setting.counts_y { program.promises[0].terms.push(1) }
@@ -147,7 +142,7 @@ fn expect_model_agrees(program: Program, budget: Budget) {
 }
 
 test "agrees with the plain model, for up to five threads and any kind of promise" (
-  threads: Threads,
+  threads: OpThreads,
   setting: Setting,
   budget: SmallBudget,
 ) {
