@@ -66,6 +66,22 @@ pub const shop = """
     r = read price
   """
 
+// Its limit is 1, and ann's own lock covers two lines.
+pub const own_lock = """
+  puzzle: own
+  title: Her own lock
+  variable: x = 0
+  lock: m
+  longest hold: 1
+  thread: ann
+    lock m
+    r = read x
+    r = read x
+    + unlock m
+  thread: bob
+    r = read x
+  """
+
 // The number of the first line that begins with `start`, after any indentation. With `below`, it's
 // the first from the line that begins with that.
 pub fn line_number(file: Str, start: Str, below: Str = "") -> Int {

@@ -39,7 +39,7 @@ pub type Session { puzzles: [Puzzle], games: List<Game>, current: Size = 0 }
   claim @games.size == @puzzles.size
     and every at, game in @games { game.longest_hold == @puzzles[at].longest_hold }
 
-pub fn new(offered: [Puzzle] = puzzles.built_in) -> Session {
+pub fn Session.new(offered: [Puzzle]) -> Session {
   Session {
     puzzles: offered,
     games: offered.map(puzzle => Game(puzzle.program, puzzle.longest_hold)),

@@ -1,9 +1,10 @@
 import tasks
 import ./plain_game { PlainGame }
 import ./puzzle_file
+import ./puzzles { built_in }
 import ./samples {
-  Sketch, crowd, ordered_till, shop, shop_limited_to, sloppy, till, till_named, till_titled,
-  unmarked, with_line, without_line,
+  Sketch, crowd, ordered_till, own_lock, shop, shop_limited_to, sloppy, till, till_named,
+  till_titled, unmarked, with_line, without_line,
 }
 import ./search
 import ./trial
@@ -19,7 +20,7 @@ fn Session.say(edit self, lines: Str) -> Text {
 }
 
 test "a student moves between puzzles by name or by number" {
-  var session = new()
+  var session = Session(built_in)
   expect session.say("play 3").contains(": Two careful bankers\n")
   expect session.say("play nothing") == "There's no such puzzle. Type list to see them."
   expect session.say("list").contains("\n> 3  transfer")
@@ -27,7 +28,7 @@ test "a student moves between puzzles by name or by number" {
 }
 
 test "breaking the promise unlocks repair, on that puzzle alone" {
-  var session = new()
+  var session = Session(built_in)
   expect session.say("step ann bob\na b") == """
       3.  ann:2  write count = r + 1  -> count is 1
       4.  bob:2  write count = r + 1  -> count is 1
@@ -52,21 +53,21 @@ test "breaking the promise unlocks repair, on that puzzle alone" {
 }
 
 test "a kind schedule unlocks nothing" {
-  var session = new()
+  var session = Session(built_in)
   expect session.say("a a b b").contains("The promise held on this schedule.")
   expect session.say("a") == "Refused: ann has finished."
   expect session.prompt() == "counter/break> "
 }
 
 test "a blocked thread is refused, and so is the rest of that line" {
-  var session = new()
+  var session = Session(built_in)
   reply = session.say("play transfer\na a a a b a")
   expect reply.ends_with("Refused: bob needs savings_lock, which ann holds.")
   expect session.game().run.schedule == [0, 0, 0, 0]
 }
 
 test "a deadlock unlocks repair too" {
-  var session = new()
+  var session = Session(built_in)
   reply = session.say("play transfer\na a a b b b")
   expect reply.contains("""
     Blocked:    ann needs savings_lock, which bob holds
@@ -78,25 +79,25 @@ test "a deadlock unlocks repair too" {
 }
 
 test "a line with an unknown thread runs nothing" {
-  var session = new()
+  var session = Session(built_in)
   expect session.say("step ann zed") == "There's no such thread. This puzzle has: ann, bob."
   expect session.say("undo") == "There's no step to take back."
 }
 
 test "undo returns to the board before the last step" {
-  var session = new()
+  var session = Session(built_in)
   before = session.say("play transfer\na a b\nshow")
   expect session.say("a\nundo\nshow") == before
 }
 
 test "nothing can be edited before the puzzle is broken" {
-  var session = new()
+  var session = Session(built_in)
   line = each("add ann 1 lock m", "wrap ann 1 2 m", "remove ann 1", "clear", "defend")
   expect session.say(line) == "Break the program first. That unlocks repair mode."
 }
 
 test "a student edits the program, and can step their own version" {
-  var session = new()
+  var session = Session(built_in)
   expect session.say("a b a b\nwrap ann 1 2 m\nadd bob 1 lock m").starts_with("""
       ann (r = 0)               bob (r = 0)
     > 1+ lock m               > 1+ lock m
@@ -109,18 +110,18 @@ test "a student edits the program, and can step their own version" {
   expect session.say("remove ann 2").starts_with("You can only remove lines that you added")
   expect session.say("remove ann 1\na a a").contains("BAD UNLOCK: ann unlocked a lock without")
   expect session.say("b") == "Refused: this run has already failed. Use undo or restart."
-  expect session.say("clear\nshow") == new().show()
+  expect session.say("clear\nshow") == Session(built_in).show()
 }
 
 test "a repair can use only the puzzle's locks and semaphores" {
-  var session = new()
+  var session = Session(built_in)
   _ = session.say("a b a b")
   expect session.say("wrap ann 1 2 n") == "There's no such lock. This puzzle has: m."
   expect session.say("add ann 1 wait m") == "There's no such semaphore. This puzzle has: none."
 }
 
 test "the server breaks half a repair, and the student can replay its schedule" {
-  var session = new()
+  var session = Session(built_in)
   expect session.say("a b a b\nwrap ann 1 2 m\na\ndefend") == """
     BROKEN: this schedule breaks your version, and no shorter one does.
 
@@ -142,14 +143,14 @@ test "the server breaks half a repair, and the student can replay its schedule" 
 }
 
 test "the server's report and the student's replay both name the thread that unlocked badly" {
-  var session = new()
+  var session = Session(built_in)
   blame = "BAD UNLOCK: bob unlocked a lock without holding it."
   expect session.say("a b a b\nadd bob 1 unlock m\ndefend").contains(blame)
   expect session.say("step bob").ends_with(blame)
 }
 
 test "a forgotten unlock breaks a repair, until the student adds it" {
-  var session = new()
+  var session = Session(built_in)
   _ = session.say("play mailbox\nstep bob bob ann\nwrap ann 1 1 m\nadd ann 4 signal ready")
   report = session.say("add bob 1 wait ready\nadd bob 2 lock m\ndefend")
   blame = "LOCK LEFT HELD: bob finished holding m."
@@ -157,7 +158,7 @@ test "a forgotten unlock breaks a repair, until the student adds it" {
   expect report.starts_with("BROKEN: ")
   expect report.lines().has(blame)
   expect report.ends_with("See for yourself: {steps}")
-  expect not report.contains(puzzles.built_in[1].lesson)
+  expect not report.contains(built_in[1].lesson)
   expect not session.say("list").contains("defended")
   expect session.say(steps).ends_with(blame)
 
@@ -167,14 +168,14 @@ test "a forgotten unlock breaks a repair, until the student adds it" {
 }
 
 test "a lock left held is named ahead of the deadlock that it causes" {
-  var session = new()
+  var session = Session(built_in)
   reply = session.say("a b a b\nadd ann 1 lock m\nadd bob 1 lock m\nstep ann ann ann")
   expect reply.ends_with("LOCK LEFT HELD: ann finished holding m.")
   expect not reply.contains("DEADLOCK")
 }
 
 test "a broken promise is named ahead of a lock left held, but the search shows the nearer one" {
-  var session = new()
+  var session = Session(built_in)
   reply = session.say("a b a b\nadd ann 1 lock m\nstep ann ann bob bob ann")
   expect reply.ends_with("PROMISE BROKEN: count is 1, and should be 2.")
   expect not reply.contains("LOCK LEFT HELD")
@@ -194,7 +195,7 @@ test "a broken promise is named ahead of a lock left held, but the search shows 
 }
 
 test "a last line that locks ends the run, and undo takes that back" {
-  var session = new()
+  var session = Session(built_in)
   expect session.say("a b a b\nadd ann 3 lock m\nstep ann ann ann")
     .ends_with("Locks:      m (ann)\n\nLOCK LEFT HELD: ann finished holding m.")
   expect session.say("step bob") == "Refused: this run has already failed. Use undo or restart."
@@ -202,7 +203,7 @@ test "a last line that locks ends the run, and undo takes that back" {
 }
 
 test "every lock left held is named in the board's order, and a nearer deadlock is still found" {
-  var session = new()
+  var session = Session(built_in)
   _ = session.say("play transfer\na a a b b b\nadd ann 9 lock gate\nadd ann 10 lock cash_lock")
   expect session.say("step" + " ann".repeat(10))
     .ends_with("LOCK LEFT HELD: ann finished holding cash_lock, gate.")
@@ -213,26 +214,26 @@ test "every lock left held is named in the board's order, and a nearer deadlock 
 }
 
 test "a lock that another thread holds isn't among those left held" {
-  var session = new()
+  var session = Session(built_in)
   expect session.say("play transfer\na a a b b b\nadd ann 9 lock gate\na a a a a a a a b a")
     .ends_with("LOCK LEFT HELD: ann finished holding gate.")
 }
 
 test "a bad unlock is named ahead of a lock left held" {
-  var session = new()
+  var session = Session(built_in)
   _ = session.say("play transfer\na a a b b b\nadd ann 1 lock gate\nadd ann 10 unlock savings_lock")
   reply = session.say("step" + " ann".repeat(10))
   expect reply.ends_with("gate (ann)\n\nBAD UNLOCK: ann unlocked a lock without holding it.")
 }
 
 test "a repair that's stuck from the start is broken by no steps" {
-  var session = new()
+  var session = Session(built_in)
   reply = session.say("play mailbox\nb b a\nadd a 1 wait ready\nadd b 1 wait ready\ndefend")
   expect reply.starts_with("BROKEN: your version fails before anyone takes a step.\n\nDEADLOCK")
 }
 
 test "a repair counts as defended after a whole search, and until it's edited" {
-  var session = new()
+  var session = Session(built_in)
   expect session.say("a b a b\nwrap a 1 2 m\nwrap b 1 2 m\ndefend 16")
     .starts_with("UNFINISHED: I stopped at my budget of 16 states, with more left to check.")
   expect not session.say("list").contains("defended")
@@ -245,7 +246,7 @@ test "a repair counts as defended after a whole search, and until it's edited" {
 }
 
 test "a line past the thread's end can't be removed, and the repair is as it was" {
-  var session = new()
+  var session = Session(built_in)
   expect session.say("a b a b\nwrap ann 1 2 m\nwrap bob 1 2 m\nremove ann 5")
     == "That isn't among the thread's lines. Type show to see them."
   expect session.say("defend 1")
@@ -254,7 +255,7 @@ test "a line past the thread's end can't be removed, and the repair is as it was
 }
 
 test "a search that's called off is unfinished, however good the repair is" {
-  var session = new()
+  var session = Session(built_in)
   _ = session.say("a b a b\n" + each("wrap a 1 2 m", "wrap a 1 2 m\nwrap b 1 2 m"))
   expect tasks.limit_waits(0s, () => session.say("defend"))
     == "UNFINISHED: my search was called off. Try again."
@@ -262,7 +263,7 @@ test "a search that's called off is unfinished, however good the repair is" {
 }
 
 test "an unfinished search doesn't take back an earlier verdict of correct" {
-  var session = new()
+  var session = Session(built_in)
   expect session.say("a b a b\nwrap a 1 2 m\nwrap b 1 2 m\ndefend").starts_with("CORRECT")
   expect session.say("defend 1").starts_with("UNFINISHED")
   expect tasks.limit_waits(0s, () => session.say("defend")).starts_with("UNFINISHED")
@@ -270,7 +271,7 @@ test "an unfinished search doesn't take back an earlier verdict of correct" {
 }
 
 // A way to break each puzzle, and a repair for it.
-table Solution | attack: Str       | repair: Str {
+table Solution | attack: Str       | edits: Str {
   counter      | "a b a b"         | "wrap a 1 2 m; wrap b 1 2 m"
   mailbox      | "b b a"           | "add a 2 signal ready; add b 1 wait ready"
   transfer     | "a a a b b b"     | "wrap a 1 4 gate; wrap b 1 4 gate"
@@ -281,21 +282,23 @@ table Solution | attack: Str       | repair: Str {
   dinner       | "a b c d e"       | "wrap a 1 4 bill; wrap b 1 4 bill; wrap c 1 4 bill; wrap d 1 4 bill; wrap e 1 4 bill"
 }
 
-expect Solution.all.map(solution => copy solution.name)
-  == puzzles.built_in.map(puzzle => puzzle.name)
+// The lines that a student types to make the repair.
+fn Solution.repair(self) -> Text { @edits.replace("; ", "\n") }
+
+expect Solution.all.map(solution => copy solution.name) == built_in.map(puzzle => puzzle.name)
 
 test "every puzzle can be broken by hand, and then repaired" {
   solution = each(Solution.all)
-  var session = new()
+  var session = Session(built_in)
   expect session.say("play {solution.name}\n{solution.attack}").contains("You broke it!")
   expect session.say("defend 200000").starts_with("BROKEN")
-  _ = session.say(solution.repair.replace("; ", "\n"))
+  _ = session.say(solution.repair())
   expect session.say("defend 200000").starts_with("CORRECT")
 }
 
 test "the edit that's offered as an example is accepted, and doesn't win the puzzle" {
   solution = each(Solution.all)
-  var session = new()
+  var session = Session(built_in)
   (_, example) = session.say("play {solution.name}\n{solution.attack}").cut_text("as in: ")
   _ = session.say((example else panic("no example")).lines()[0])
   expect session.game().run.program != session.game().original
@@ -303,7 +306,7 @@ test "the edit that's offered as an example is accepted, and doesn't win the puz
 }
 
 test "the philosophers need both bugs mended, and more than the default budget" {
-  var session = new()
+  var session = Session(built_in)
   _ = session.say("play dinner\na b c d e")
   for name in "abcde".chars {
     _ = session.say("add {name} 1 wait chairs\nadd {name} 8 signal chairs")
@@ -318,13 +321,13 @@ test "the philosophers need both bugs mended, and more than the default budget" 
 }
 
 test "the bakery isn't repaired by a signal for a loaf that nobody has baked" {
-  var session = new()
+  var session = Session(built_in)
   _ = session.say("play bakery\nb b b b b c\nadd {each("ann", "bob", "cy")} 1 signal baked")
   expect session.say("defend").contains("PROMISE BROKEN: bread is -1")
 }
 
 test "the bakery's customers may wait outside the lock, but have to take it to buy" {
-  var session = new()
+  var session = Session(built_in)
   _ = session.say("play bakery\nb b b b b c")
   _ = session.say("add b 2 unlock shelf\nadd c 2 unlock shelf")
   expect session.say("add b 6 lock shelf\nadd c 6 lock shelf\ndefend")
@@ -337,23 +340,23 @@ test "the bakery's customers may wait outside the lock, but have to take it to b
 }
 
 test "the hint follows the stage" {
-  var session = new()
-  expect session.say("hint") == puzzles.built_in[0].attack_hint
-  expect session.say("a b a b\nhint") == puzzles.built_in[0].repair_hint
+  var session = Session(built_in)
+  expect session.say("hint") == built_in[0].attack_hint
+  expect session.say("a b a b\nhint") == built_in[0].repair_hint
 }
 
 test "each correct repair earns its lesson and points onward, until none is left" {
-  var session = new()
+  var session = Session(built_in)
   for at, solution in Solution.all {
-    edits = solution.repair.replace("; ", "\n")
-    reply = session.say("play {solution.name}\n{solution.attack}\n{edits}\ndefend 200000")
-    expect reply.contains(puzzles.built_in[at].lesson)
+    _ = session.say("play {solution.name}\n{solution.attack}\n{solution.repair()}")
+    reply = session.say("defend 200000")
+    expect reply.contains(built_in[at].lesson)
     expect reply.ends_with(Solution.all.get(at + 1).map(next => "play {next.name}") else "left.")
   }
 }
 
 test "threads' names are a step by themselves, and other words aren't" {
-  var session = new()
+  var session = Session(built_in)
   expect session.say(each("list all", "qiut", "z", "cy")).starts_with("I don't know that command.")
   _ = session.say("ann b")
   expect session.game().run.schedule == [0, 1]
@@ -406,9 +409,9 @@ test "any printed counterexample can be pasted back, and gives the printed failu
   starts_repaired: Bool,
   moves: List<Move>,
 ) {
-  var session = new()
+  var session = Session(built_in)
   _ = session.say("play {solution.name}\n{solution.attack}")
-  if starts_repaired { _ = session.say(solution.repair.replace("; ", "\n")) }
+  if starts_repaired { _ = session.say(solution.repair()) }
   for move in moves { _ = session.say(typed(session.game().original, move)) }
 
   report = session.say("defend")
@@ -435,7 +438,7 @@ type Turn =
   | solve
 
 fn typed_lines(puzzle: Solution, turn: Turn) -> Text {
-  program = puzzles.built_in[Int(puzzle)].program
+  program = built_in[Int(puzzle)].program
   threads = program.threads.map(thread => thread.name)
   match turn {
     :move(move) => typed(program, move)
@@ -445,13 +448,13 @@ fn typed_lines(puzzle: Solution, turn: Turn) -> Text {
     :defend(budget) => "defend {budget}"
     :play(other) => "play {other.name}"
     :attack => "restart\nstep {puzzle.attack}"
-    :solve => "clear\n{puzzle.repair.replace("; ", "\n")}\ndefend 300"
+    :solve => "clear\n{puzzle.repair()}\ndefend 300"
   }
 }
 
 fn expect_model_agrees(turns: [Turn]) {
-  var session = new(), current = Solution.counter
-  var models = puzzles.built_in.map(puzzle => PlainGame(puzzle.program))
+  var session = Session(built_in), current = Solution.counter
+  var models = built_in.map(puzzle => PlainGame(puzzle.program))
   for turn in turns {
     if turn is :play(other) { current = other }
     for line in typed_lines(current, turn).lines() {
@@ -485,7 +488,7 @@ test "every puzzle's solution agrees with the plain model, and so does taking it
 }
 
 test "the philosophers' thousands of states are reported as the plain model counts them" {
-  var session = new(), model = PlainGame(puzzles.built_in[Int(Solution.dinner)].program)
+  var session = Session(built_in), model = PlainGame(built_in[Int(Solution.dinner)].program)
   var lines = "play dinner\nstep a b c d e"
   for name in "abcde".chars {
     lines += "\nwrap {name} 3 4 bill\nadd {name} 1 wait chairs\nadd {name} 10 signal chairs"
@@ -499,7 +502,7 @@ test "the philosophers' thousands of states are reported as the plain model coun
 }
 
 test "no line can crash a session" (lines: List<List<u8>>) {
-  var session = new()
+  var session = Session(built_in)
   _ = session.say("a b a b")
   for line in lines {
     request = command.parse(line) catch _ { continue }
@@ -508,12 +511,11 @@ test "no line can crash a session" (lines: List<List<u8>>) {
 }
 
 // The eight puzzles, and then those in a teacher's file.
-fn with_file(text: Str) -> List<Puzzle> { puzzles.built_in + trial.load(text) }
+fn with_file(text: Str) -> List<Puzzle> { built_in + trial.load(text) }
 
 // The greeting, and then each reply with the prompt that follows it.
 fn transcript(file: Str, lines: [Str]) -> List<Text> {
-  offered = with_file(file)
-  var session = new(offered)
+  var session = Session(with_file(file))
   [session.greeting()] + lines.map(line => session.say(line) + "\n\n" + session.prompt())
 }
 
@@ -530,8 +532,7 @@ const till_dialogue: List<Text> = [
 ]
 
 test "a teacher's puzzle follows the eight, and plays by the same rules" {
-  offered = with_file(till)
-  var session = new(offered)
+  var session = Session(with_file(till))
   expect session.say("list").lines().size == 9
   expect session.say("play 9") == """
     Puzzle 9 of 9: Two clerks, one till
@@ -569,16 +570,15 @@ test "a teacher's puzzle follows the eight, and plays by the same rules" {
 expect transcript(ordered_till(), till_dialogue) == transcript(till, till_dialogue)
 
 test "a promise may count a variable twice" {
-  offered = with_file(with_line(till, "promise:", "promise: at the end, cash + cash is 60"))
-  var session = new(offered)
+  var session =
+    Session(with_file(with_line(till, "promise:", "promise: at the end, cash + cash is 60")))
   expect session.say("play till\nclerk1 clerk2 clerk1 clerk2")
     .contains("\nPROMISE BROKEN: cash + cash is 50, and should be 60.\n")
 }
 
 test "list shows the longest title whole" {
   title = each("x", "\u{e9}").repeat(200)
-  offered = with_file(till_titled("{title}  "))
-  var session = new(offered)
+  var session = Session(with_file(till_titled("{title}  ")))
   expect session.say("list").ends_with("  {title}")
 }
 
@@ -606,23 +606,21 @@ test "however long a line of an accepted file is, no reply has to carry it more 
   }
 
   room_for_the_rest = 20_000  // such as a board, a counterexample or the list
-  var session = new(offered)
+  var session = Session(offered)
   for line in lines {
     expect session.say(line).size <= padding.size + room_for_the_rest
   }
 }
 
 test "an answer that needs the whole of the largest budget is called correct" {
-  offered = with_file(crowd(17))
-  var session = new(offered)
+  var session = Session(with_file(crowd(17)))
   expect session.say("play crowd\nstep" + " ann".repeat(18)).contains("as in: add ann 1 lock m\n")
   expect session.say("add ann 19 unlock m\ndefend 200000")
     .starts_with("CORRECT: I checked all 200,000 reachable states")
 }
 
 test "a first letter that two threads share is refused like an unknown thread" {
-  offered = with_file(till)
-  var session = new(offered)
+  var session = Session(with_file(till))
   _ = session.say("play till\nclerk1 clerk2 clerk1 clerk2")
   line = each("%", "step %", "clerk1 %", "add % 1 lock m", "wrap % 1 2 m", "remove % 1")
   expect session.say(line.replace("%", "c")) == session.say(line.replace("%", "z"))
@@ -630,15 +628,13 @@ test "a first letter that two threads share is refused like an unknown thread" {
 }
 
 test "a full name always works, even if it's another thread's first letter" {
-  offered = with_file(till.replace("clerk2", "c") + "\nthread: dee\nr = read cash")
-  var session = new(offered)
+  var session = Session(with_file(till.replace("clerk2", "c") + "\nthread: dee\nr = read cash"))
   _ = session.say("play till\nc clerk1 d")
   expect session.game().run.schedule == [1, 0, 2]
 }
 
 test "a puzzle needs no story, hint, lesson or promise, and no reply speaks of them" {
-  offered = with_file("{till}\n{sloppy}")
-  var session = new(offered)
+  var session = Session(with_file("{till}\n{sloppy}"))
   expect session.say("play sloppy")
     .starts_with("Puzzle 10 of 10: Who has the key?\n\n  ann (r = 0)")
   expect session.say("hint") == "There's no hint for this one."
@@ -657,16 +653,14 @@ test "a puzzle needs no story, hint, lesson or promise, and no reply speaks of t
 }
 
 test "a hint for one stage isn't given in the other" {
-  offered = with_file(with_line(till, "attack hint:", each("", "attack hint:")))
-  var session = new(offered)
+  var session = Session(with_file(with_line(till, "attack hint:", each("", "attack hint:"))))
   expect session.say("play till\nhint") == "There's no hint for this one."
   expect session.say("clerk1 clerk2 clerk1 clerk2\nhint") == "Take turns."
 }
 
 test "threads that are too wide to go side by side go one above the other" {
   wide = till.replace("write cash = r + 5", "if r > 0: write cash = r + 100").replace("30", "220")
-  offered = with_file(wide.replace("cash", "cash_in_till"))
-  var session = new(offered)
+  var session = Session(with_file(wide.replace("cash", "cash_in_till")))
   expect session.say("play till").contains("""
       clerk1 (r = 0)
     > 1  r = read cash_in_till
@@ -680,25 +674,8 @@ test "threads that are too wide to go side by side go one above the other" {
     .contains("PROMISE BROKEN: cash_in_till is 120, and should be 220.")
 }
 
-// Its limit is 1, and ann's own lock covers two lines.
-const own_lock = """
-  puzzle: own
-  title: Her own lock
-  variable: x = 0
-  lock: m
-  longest hold: 1
-  thread: ann
-    lock m
-    r = read x
-    r = read x
-    + unlock m
-  thread: bob
-    r = read x
-  """
-
 test "a limit on holds is shown on a line of its own, after any promises" {
-  offered = with_file("{shop}\n{own_lock}")
-  var session = new(offered)
+  var session = Session(with_file("{shop}\n{own_lock}"))
   expect session.say("play 9").starts_with("""
     Puzzle 9 of 10: Mind the queue
     Promise: once every thread has finished, cash is 30.
@@ -719,8 +696,7 @@ test "a limit on holds is shown on a line of its own, after any promises" {
 const break_shop = "play 9\na a b b a a b b"
 
 test "one big lock can be stepped by hand, but defend refuses it and changes nothing" {
-  offered = with_file(shop)
-  var session = new(offered)
+  var session = Session(with_file(shop))
   expect session.say("play 9\ndefend") == "Break the program first. That unlocks repair mode."
   expect session.say("a a b b a a b b")
     .contains("PROMISE BROKEN: cash is 25, and should be 30.\n\nYou broke it!")
@@ -735,16 +711,14 @@ test "one big lock can be stepped by hand, but defend refuses it and changes not
 }
 
 test "without its limit, the shop is won by one big lock" {
-  offered = with_file(shop.replace("longest hold: 2\n", ""))
-  var session = new(offered)
+  var session = Session(with_file(shop.replace("longest hold: 2\n", "")))
   expect not session.say("play 9").contains("Limit:")
   expect session.say("{break_shop}\nwrap ann 1 4 m\nwrap bob 1 4 m\na a\ndefend")
     .starts_with("CORRECT: I checked all 24 reachable states")
 }
 
 test "a repair is defended once every thread's holds are short enough, and until one grows" {
-  offered = with_file(shop)
-  var session = new(offered)
+  var session = Session(with_file(shop))
   refusal = "TOO LONG: bob holds m over 3 lines, and the limit is 2."
   expect session.say("{break_shop}\nwrap ann 2 3 m\nwrap bob 2 4 m\ndefend") == refusal
   expect session.say("remove bob 6\nadd bob 5 unlock m\ndefend")
@@ -756,8 +730,7 @@ test "a repair is defended once every thread's holds are short enough, and until
 }
 
 test "a hold with no unlock runs to the thread's end, and is searched only if that's short" {
-  offered = with_file(shop)
-  var session = new(offered)
+  var session = Session(with_file(shop))
   report = session.say("{break_shop}\nadd ann 3 lock m\ndefend")
   expect report.starts_with("BROKEN: ")
   expect report.lines().has("LOCK LEFT HELD: ann finished holding m.")
@@ -766,8 +739,7 @@ test "a hold with no unlock runs to the thread's end, and is searched only if th
 }
 
 test "added lines don't count toward a hold, and each lock's hold is measured by itself" {
-  offered = with_file(shop)
-  var session = new(offered)
+  var session = Session(with_file(shop))
   repair = "{break_shop}\nclear\nwrap ann 2 3 m\nwrap bob 2 3 m"
   expect session.say("{repair}\nwrap ann 2 5 n\ndefend")
     .starts_with("CORRECT: I checked all 59 reachable states")
@@ -776,8 +748,7 @@ test "added lines don't count toward a hold, and each lock's hold is measured by
 }
 
 test "the puzzle's own lock begins no hold, even if the student unlocks it" {
-  offered = with_file(own_lock)
-  var session = new(offered)
+  var session = Session(with_file(own_lock))
   expect session.say("play own\na a a\nadd ann 4 unlock m\ndefend")
     .starts_with("CORRECT: I checked all 10 reachable states")
 }
@@ -814,7 +785,7 @@ test "a random puzzle that's accepted can be won, in a dialogue that agrees with
     + typed_answer(file)
     + ["defend 200000"]
 
-  var session = new(offered), model = PlainGame(program, sketch.longest_hold)
+  var session = Session(offered), model = PlainGame(program, sketch.longest_hold)
   for line in lines { model.check(line, session.say(line)) }
   expect model.is_defended and session.game().stage is :defended
 }
@@ -834,7 +805,7 @@ test "a limit changes no reply but a defend that the plain model calls too long"
   if starts_repaired { lines += ["wrap a 2 3 m", "wrap b 2 3 m", "defend 300"] }
   for move in moves { lines += [typed(program, move), "defend 300", "step a"] }
 
-  var session = new(limited), twin = new(unlimited), model = PlainGame(program, limit)
+  var session = Session(limited), twin = Session(unlimited), model = PlainGame(program, limit)
   for line in lines {
     reply = session.say(line)
     model.check(line, reply)

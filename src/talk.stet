@@ -4,7 +4,7 @@ import tasks
 import server/listener
 import ./command
 import ./puzzles { Puzzle }
-import ./session
+import ./session { Session }
 
 const max_line_size = 4096
 
@@ -26,7 +26,7 @@ pub fn options(offered: [Puzzle]) -> listener.Options {
 }
 
 pub fn handle_connection(edit connection: listener.Connection, offered: [Puzzle]) {
-  var student = session.new(offered)
+  var student = Session(offered)
   var reply = student.greeting()
   loop {
     connection.send("{reply}\n\n{student.prompt()}")
