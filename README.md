@@ -165,7 +165,7 @@ These hold for any program, and not just the eight puzzles.
 | search, search_proof | The server's bounded search, and the lemmas for its claims |
 | run, repair, game | A student's schedule, edits and progress on one puzzle |
 | holds | Measuring a repair's holds against a teacher's limit |
-| puzzles | The eight puzzles. To add one, also give it a row in `Solution`, in session.tests |
+| puzzles | The eight puzzles. To add one, also give it a row in `Solution`, in solutions.tests |
 | puzzle_file, notation | Reading a teacher's file, and the names, promises and lines in it |
 | trial | Trying a teacher's puzzles, and taking out their answers |
 | command, session, view | The dialogue |

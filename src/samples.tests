@@ -1,5 +1,7 @@
 // Teachers' files for the tests, and the helpers that vary them and read them.
 import ./puzzle_file { Problem }
+import ./puzzles { Puzzle }
+import ./trial
 
 // The byte order mark that some editors put at the start of each file.
 pub const bom = "\u{feff}"
@@ -179,3 +181,6 @@ pub fn outcome<T: Owned>(read_file: fn() -> T fails Problem) -> Text {
   _ = read_file() catch problem { return "line {problem.line_number}: {problem.reason}" }
   "accepted"
 }
+
+// The eight puzzles, and then those in a teacher's file.
+pub fn with_file(text: Str) -> List<Puzzle> { puzzles.built_in + trial.load(text) }
