@@ -1,8 +1,6 @@
+// Example dialogues on the eight puzzles.
 import tasks
 import ./puzzles { built_in }
-import ./samples {
-  crowd, ordered_till, own_lock, shop, sloppy, till, till_titled, with_file, with_line,
-}
 
 // Plays a session by typing at it. Other files' dialogues import this too.
 pub data Student { session: Session }
@@ -94,6 +92,19 @@ test "undo returns to the board before the last step" {
   expect student.say("a\nundo\nshow") == before
 }
 
+test "the hint follows the stage" {
+  var student = Student(built_in)
+  expect student.say("hint") == built_in[0].attack_hint
+  expect student.say("a b a b\nhint") == built_in[0].repair_hint
+}
+
+test "threads' names are a step by themselves, and other words aren't" {
+  var student = Student(built_in)
+  expect student.say(each("list all", "qiut", "z", "cy")).starts_with("I don't know that command.")
+  _ = student.say("ann b")
+  expect student.game().run.schedule == [0, 1]
+}
+
 test "nothing can be edited before the puzzle is broken" {
   var student = Student(built_in)
   line = each("add ann 1 lock m", "wrap ann 1 2 m", "remove ann 1", "clear", "defend")
@@ -122,6 +133,15 @@ test "a repair can use only the puzzle's locks and semaphores" {
   _ = student.say("a b a b")
   expect student.say("wrap ann 1 2 n") == "There's no such lock. This puzzle has: m."
   expect student.say("add ann 1 wait m") == "There's no such semaphore. This puzzle has: none."
+}
+
+test "a line past the thread's end can't be removed, and the repair is as it was" {
+  var student = Student(built_in)
+  expect student.say("a b a b\nwrap ann 1 2 m\nwrap bob 1 2 m\nremove ann 5")
+    == "That isn't among the thread's lines. Type show to see them."
+  expect student.say("defend 1")
+    .starts_with("UNFINISHED: I stopped at my budget of 1 state, with more left to check.")
+  expect student.say("defend").starts_with("CORRECT: I checked all 17 reachable states")
 }
 
 test "the server breaks half a repair, and the student can replay its schedule" {
@@ -249,15 +269,6 @@ test "a repair counts as defended after a whole search, and until it's edited" {
   expect not student.say("list").contains("defended")
 }
 
-test "a line past the thread's end can't be removed, and the repair is as it was" {
-  var student = Student(built_in)
-  expect student.say("a b a b\nwrap ann 1 2 m\nwrap bob 1 2 m\nremove ann 5")
-    == "That isn't among the thread's lines. Type show to see them."
-  expect student.say("defend 1")
-    .starts_with("UNFINISHED: I stopped at my budget of 1 state, with more left to check.")
-  expect student.say("defend").starts_with("CORRECT: I checked all 17 reachable states")
-}
-
 test "a search that's called off is unfinished, however good the repair is" {
   var student = Student(built_in)
   _ = student.say("a b a b\n" + each("wrap a 1 2 m", "wrap a 1 2 m\nwrap b 1 2 m"))
@@ -272,227 +283,4 @@ test "an unfinished search doesn't take back an earlier verdict of correct" {
   expect student.say("defend 1").starts_with("UNFINISHED")
   expect tasks.limit_waits(0s, () => student.say("defend")).starts_with("UNFINISHED")
   expect student.say("list").contains("defended")
-}
-
-test "the hint follows the stage" {
-  var student = Student(built_in)
-  expect student.say("hint") == built_in[0].attack_hint
-  expect student.say("a b a b\nhint") == built_in[0].repair_hint
-}
-
-test "threads' names are a step by themselves, and other words aren't" {
-  var student = Student(built_in)
-  expect student.say(each("list all", "qiut", "z", "cy")).starts_with("I don't know that command.")
-  _ = student.say("ann b")
-  expect student.game().run.schedule == [0, 1]
-}
-
-// The greeting, and then each reply with the prompt that follows it.
-fn transcript(file: Str, lines: [Str]) -> List<Text> {
-  var student = Student(with_file(file))
-  [student.session.greeting()] + lines.map(line => student.say(line) + "\n\n" + student.prompt())
-}
-
-const till_dialogue: List<Text> = [
-  "list",
-  "play 9",
-  "defend",
-  "step clerk1 c",
-  "step clerk1 clerk2 clerk1 clerk2",
-  "defend",
-  "wrap clerk1 1 2 m",
-  "wrap clerk2 1 2 m",
-  "defend",
-]
-
-test "a teacher's puzzle follows the eight, and plays by the same rules" {
-  var student = Student(with_file(till))
-  expect student.say("list").lines().size == 9
-  expect student.say("play 9") == """
-    Puzzle 9 of 9: Two clerks, one till
-    Each clerk adds 5.
-    Promise: once every thread has finished, cash is 30.
-
-      clerk1 (r = 0)           clerk2 (r = 0)
-    > 1  r = read cash       > 1  r = read cash
-      2  write cash = r + 5    2  write cash = r + 5
-
-    Variables:  cash = 20
-    Locks:      m (free)
-    Semaphores: ready = 0
-    Can run:    clerk1, clerk2
-    """
-  expect student.say("hint") == "Let both look first."
-  expect student.say("defend") == "Break the program first. That unlocks repair mode."
-  expect student.say("step clerk1 c") == "There's no such thread. This puzzle has: clerk1, clerk2."
-  expect student.game().run.schedule.is_empty()
-
-  reply = student.say("step clerk1 clerk2 clerk1 clerk2")
-  expect reply.contains("PROMISE BROKEN: cash is 25, and should be 30.\n\nYou broke it!")
-  expect reply.contains("as in: add clerk1 1 signal ready\n")
-  expect student.prompt() == "till/repair> "
-  expect student.say("defend").starts_with("BROKEN")
-  expect student.say("wrap clerk1 1 2 m\nwrap clerk2 1 2 m\ndefend") == """
-    CORRECT: I checked all 17 reachable states, and no schedule breaks it.
-
-    Guard read and write together.
-
-    For another, type: play counter
-    """
-}
-
-expect transcript(ordered_till(), till_dialogue) == transcript(till, till_dialogue)
-
-test "a promise may count a variable twice" {
-  var student =
-    Student(with_file(with_line(till, "promise:", "promise: at the end, cash + cash is 60")))
-  expect student.say("play till\nclerk1 clerk2 clerk1 clerk2")
-    .contains("\nPROMISE BROKEN: cash + cash is 50, and should be 60.\n")
-}
-
-test "list shows the longest title whole" {
-  title = each("x", "\u{e9}").repeat(200)
-  var student = Student(with_file(till_titled("{title}  ")))
-  expect student.say("list").ends_with("  {title}")
-}
-
-test "an answer that needs the whole of the largest budget is called correct" {
-  var student = Student(with_file(crowd(17)))
-  expect student.say("play crowd\nstep" + " ann".repeat(18)).contains("as in: add ann 1 lock m\n")
-  expect student.say("add ann 19 unlock m\ndefend 200000")
-    .starts_with("CORRECT: I checked all 200,000 reachable states")
-}
-
-test "a first letter that two threads share is refused like an unknown thread" {
-  var student = Student(with_file(till))
-  _ = student.say("play till\nclerk1 clerk2 clerk1 clerk2")
-  line = each("%", "step %", "clerk1 %", "add % 1 lock m", "wrap % 1 2 m", "remove % 1")
-  expect student.say(line.replace("%", "c")) == student.say(line.replace("%", "z"))
-  expect student.game().run.schedule == [0, 1, 0, 1]
-}
-
-test "a full name always works, even if it's another thread's first letter" {
-  var student = Student(with_file(till.replace("clerk2", "c") + "\nthread: dee\nr = read cash"))
-  _ = student.say("play till\nc clerk1 d")
-  expect student.game().run.schedule == [1, 0, 2]
-}
-
-test "a puzzle needs no story, hint, lesson or promise, and no reply speaks of them" {
-  var student = Student(with_file("{till}\n{sloppy}"))
-  expect student.say("play sloppy")
-    .starts_with("Puzzle 10 of 10: Who has the key?\n\n  ann (r = 0)")
-  expect student.say("hint") == "There's no hint for this one."
-  expect student.say("a").contains("LOCK LEFT HELD: ann finished holding key.\n\nYou broke it!")
-  expect student.say("hint") == "There's no hint for this one."
-  expect student.say("add ann 2 unlock key\na a b b")
-    .ends_with("key (free)\n\nNothing failed on this schedule. Try another, with undo or restart.")
-  expect student.say("defend") == """
-    CORRECT: I checked all 8 reachable states, and no schedule breaks it.
-
-    For another, type: play counter
-    """
-
-  lines = ["play 9", "help", "list", "a", "defend", "add a 2 unlock key", "a a b b", "show"]
-  for reply in transcript(sloppy, lines)[1..] { expect not reply.lower_ascii().contains("promise") }
-}
-
-test "a hint for one stage isn't given in the other" {
-  var student = Student(with_file(with_line(till, "attack hint:", each("", "attack hint:"))))
-  expect student.say("play till\nhint") == "There's no hint for this one."
-  expect student.say("clerk1 clerk2 clerk1 clerk2\nhint") == "Take turns."
-}
-
-test "threads that are too wide to go side by side go one above the other" {
-  wide = till.replace("write cash = r + 5", "if r > 0: write cash = r + 100").replace("30", "220")
-  var student = Student(with_file(wide.replace("cash", "cash_in_till")))
-  expect student.say("play till").contains("""
-      clerk1 (r = 0)
-    > 1  r = read cash_in_till
-      2  if r > 0: write cash_in_till = r + 100
-
-      clerk2 (r = 0)
-    > 1  r = read cash_in_till
-    """)
-  for line in student.say("show").lines() { expect line.size <= 80 }
-  expect student.say("step clerk1 clerk2 clerk1 clerk2")
-    .contains("PROMISE BROKEN: cash_in_till is 120, and should be 220.")
-}
-
-test "a limit on holds is shown on a line of its own, after any promises" {
-  var student = Student(with_file("{shop}\n{own_lock}"))
-  expect student.say("play 9").starts_with("""
-    Puzzle 9 of 10: Mind the queue
-    Promise: once every thread has finished, cash is 30.
-    Limit: a lock that you add may cover at most 2 of the puzzle's lines.
-
-      ann (r = 0)
-    """)
-  expect student.say("show") == student.say("play 9")
-  expect student.say("play own").starts_with("""
-    Puzzle 10 of 10: Her own lock
-    Limit: a lock that you add may cover at most 1 of the puzzle's lines.
-
-      ann (r = 0)
-    """)
-  for number in 1..=8 { expect not student.say("play {number}").contains("Limit:") }
-}
-
-const break_shop = "play 9\na a b b a a b b"
-
-test "one big lock can be stepped by hand, but defend refuses it and changes nothing" {
-  var student = Student(with_file(shop))
-  expect student.say("play 9\ndefend") == "Break the program first. That unlocks repair mode."
-  expect student.say("a a b b a a b b")
-    .contains("PROMISE BROKEN: cash is 25, and should be 30.\n\nYou broke it!")
-
-  before = student.say("wrap ann 1 4 m\nwrap bob 1 4 m\na a\nshow")
-  expect before.contains("\n> 3  r = read cash ") and before.contains("m (ann)")
-  expect student.say(each("defend", "defend 1", "defend 200000"))
-    == "TOO LONG: ann holds m over 4 lines, and the limit is 2."
-  expect student.say("show") == before
-  expect student.say("list").ends_with(" broken")
-  expect student.say("a a a a b b b b b b").contains("The promise held on this schedule.")
-}
-
-test "without its limit, the shop is won by one big lock" {
-  var student = Student(with_file(shop.replace("longest hold: 2\n", "")))
-  expect not student.say("play 9").contains("Limit:")
-  expect student.say("{break_shop}\nwrap ann 1 4 m\nwrap bob 1 4 m\na a\ndefend")
-    .starts_with("CORRECT: I checked all 24 reachable states")
-}
-
-test "a repair is defended once every thread's holds are short enough, and until one grows" {
-  var student = Student(with_file(shop))
-  refusal = "TOO LONG: bob holds m over 3 lines, and the limit is 2."
-  expect student.say("{break_shop}\nwrap ann 2 3 m\nwrap bob 2 4 m\ndefend") == refusal
-  expect student.say("remove bob 6\nadd bob 5 unlock m\ndefend")
-    .starts_with("CORRECT: I checked all 43 reachable states")
-  expect student.say("list").ends_with(" defended")
-
-  expect student.say("remove bob 5\ndefend") == refusal
-  expect student.say("list").ends_with(" broken")
-}
-
-test "a hold with no unlock runs to the thread's end, and is searched only if that's short" {
-  var student = Student(with_file(shop))
-  report = student.say("{break_shop}\nadd ann 3 lock m\ndefend")
-  expect report.starts_with("BROKEN: ")
-  expect report.lines().has("LOCK LEFT HELD: ann finished holding m.")
-  expect student.say("clear\nadd ann 2 lock m\ndefend")
-    == "TOO LONG: ann holds m over 3 lines, and the limit is 2."
-}
-
-test "added lines don't count toward a hold, and each lock's hold is measured by itself" {
-  var student = Student(with_file(shop))
-  repair = "{break_shop}\nclear\nwrap ann 2 3 m\nwrap bob 2 3 m"
-  expect student.say("{repair}\nwrap ann 2 5 n\ndefend")
-    .starts_with("CORRECT: I checked all 59 reachable states")
-  expect student.say("{repair}\nwrap ann 1 6 n\ndefend")
-    == "TOO LONG: ann holds n over 4 lines, and the limit is 2."
-}
-
-test "the puzzle's own lock begins no hold, even if the student unlocks it" {
-  var student = Student(with_file(own_lock))
-  expect student.say("play own\na a a\nadd ann 4 unlock m\ndefend")
-    .starts_with("CORRECT: I checked all 10 reachable states")
 }
