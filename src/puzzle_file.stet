@@ -8,13 +8,11 @@ import ./program {
   max_variables,
 }
 import ./puzzles { Puzzle, Title, max_title_length }
+import ./submission { Submission }
 
 const max_puzzles = 50
 const max_promises = 4
 const min_threads = 2
-
-// A puzzle as its teacher wrote it, with their answer as its added lines.
-pub data Draft { line_number: Size, puzzle: Puzzle }
 
 // Why a file is refused.
 pub data Problem { line_number: Size, reason: Text }
@@ -81,23 +79,23 @@ fn sections(rows: [Row], heading: Heading) -> List<[Row]> {
   parts
 }
 
-pub fn parse(text: Str) -> List<Draft> fails Problem {
+pub fn parse(text: Str) -> List<Submission> fails Problem {
   rows = rows_of(text)
   first = rows.first() else fail Problem { line_number: 1, reason: "The file has no puzzle." }
   if first.heading is not some(:puzzle) { fail first.problem("Begin with: puzzle: NAME") }
 
-  var drafts = List<Draft>(), names = puzzles.built_in.map(puzzle => puzzle.name)
+  var submissions = List<Submission>(), names = puzzles.built_in.map(puzzle => puzzle.name)
   for section in sections(rows, :puzzle) {
     opening = section[0]
-    if drafts.size == max_puzzles {
+    if submissions.size == max_puzzles {
       fail opening.problem("A file has at most {max_puzzles} puzzles.")
     }
 
     name = opening.blame(() => new_name(opening.text, edit names))
-    drafts.push(Draft { line_number: opening.number, puzzle: parse_puzzle(name, section) })
+    submissions.push(Submission(opening.number, parse_puzzle(name, section)))
   }
 
-  drafts
+  submissions
 }
 
 // A puzzle that's partway through being read.

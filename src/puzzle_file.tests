@@ -32,13 +32,14 @@ test "the till is read with its answer" {
     },
   }
 
-  expect parse(till) == [Draft { line_number: 1, puzzle }]
-  expect parse("{till}\n\n{sloppy}").map(draft => draft.line_number) == [1, 22]
+  expect parse(till) == [Submission(1, puzzle)]
+  expect parse("{till}\n\n{sloppy}").map(submission => submission.line_number) == [1, 22]
 }
 
 test "indentation, blank lines, comments and Windows line ends are ignored, but counted" {
   noisy = "\u{feff}# A comment\r\n" + till.replace("\n", " \r\n\r\n  # thread: x\r\n\t") + "\r\n"
-  expect parse(noisy) == [Draft { line_number: 2, puzzle: parse(till)[0].puzzle }]
+  expect parse(noisy) == parse("\n{till}")
+  expect parse(noisy)[0].line_number == 2
   expect outcome(() => parse(noisy.replace("title:", "titel:"))).starts_with("line 5:")
 }
 
@@ -46,8 +47,9 @@ test "byte order marks that begin a line are ignored, and the line is still coun
   marks = bom.repeat(each(1, 2))
   (between, number) = each(("", 21), ("{marks}\n", 22), ("{marks}# Week 2\n", 22))
   two = till_named("two")
-  expect parse("{marks}{till}\n{between}{marks}{two}")
-    == parse(till) + [Draft { line_number: number, puzzle: parse(two)[0].puzzle }]
+  joined = parse("{marks}{till}\n{between}{marks}{two}")
+  expect joined == parse(till) + parse("\n".repeat(number - 1) + two)
+  expect joined[1].line_number == number
 }
 
 expect outcome(() => parse("{bom}{till}\n{bom}{till}"))
@@ -113,7 +115,8 @@ test "a bad line is refused at that line" {
 test "a puzzle may limit its holds to between 1 and 40 lines, and that's its own limit alone" {
   limit = each(1, 2, 40)
   file = shop_limited_to("{limit}")
-  expect parse("{file}\n{till}").map(draft => draft.puzzle.longest_hold) == [some(limit), none]
+  expect parse("{file}\n{till}").map(submission => submission.puzzle.longest_hold)
+    == [some(limit), none]
   expect outcome(() => parse("{file}\n{shop.replace("shop", "stall")}")) == "accepted"
 }
 

@@ -213,7 +213,7 @@ test "a random puzzle that's accepted can be won, in a dialogue that agrees with
 ) {
   file = sketch.file()
   offered = trial.load(file) catch _ { return }  // trial.tests checks the refusals.
-  program = puzzle_file.parse(unmarked(file))[0].puzzle.program
+  program = puzzle_file.parse(unmarked(file))[0].answer
   :broken(attack, _) = search.search(program, search.max_budget) else panic("it can't be broken")
 
   lines: List<Text> = ["step a", "step b", "restart"]

@@ -1,13 +1,14 @@
 // Tries a teacher's puzzles, so that students are offered only those that they can win. The
 // teacher's answer goes no further than this.
-import ./holds { HoldLimit, keeps_limit }
+import ./holds { keeps_limit }
 import ./machine { is_healthy, replayed, start }
-import ./program { Program, Thread, ThreadId }
-import ./puzzle_file { Draft, Problem }
+import ./program { Program, ThreadId }
+import ./puzzle_file { Problem }
 import ./puzzles { Puzzle }
 import ./repair { is_repair_of }
 import ./run { Run }
 import ./search { has_more_states_than, is_unbreakable, max_budget }
+import ./submission { Submission, has_no_added_line }
 import ./view
 
 // The program starts out healthy, and then some legal schedule leads it to a failure.
@@ -24,18 +25,12 @@ spec fn is_won_by(puzzle: Puzzle, answer: Program) -> Bool {
     and search.search(answer, max_budget) is :correct(_)
 }
 
-spec fn has_cause_for_refusal(program: Program, answer: Program, longest_hold: HoldLimit?) -> Bool {
-  not is_breakable_by_stepping(program)
-    or not keeps_limit(answer, longest_hold)
+spec fn has_cause_for_refusal(puzzle: Puzzle, answer: Program) -> Bool {
+  not is_breakable_by_stepping(puzzle.program)
+    or not keeps_limit(answer, puzzle.longest_hold)
     or not is_unbreakable(answer)
-    or has_more_states_than(program, max_budget)
+    or has_more_states_than(puzzle.program, max_budget)
     or has_more_states_than(answer, max_budget)
-}
-
-spec fn has_no_added_line(program: Program) -> Bool {
-  every thread in program.threads {
-    every line in thread.lines { line is :given(_) }
-  }
 }
 
 // The puzzles in a teacher's file, as students get them. None is tried until all have been read.
@@ -51,67 +46,47 @@ pub fn load(text: Str) -> List<Puzzle> fails Problem {
   all_accepted(puzzle_file.parse(text))
 }
 
-fn all_accepted(drafts: [Draft]) -> List<Puzzle> fails Problem {
+fn all_accepted(submissions: [Submission]) -> List<Puzzle> fails Problem {
   // No puzzle is left out or moved, and nothing is added to one.
   claim if succeeds {
-    result.size == drafts.size and every at, puzzle in result { puzzle == offered(drafts[at]) }
+    result.size == submissions.size
+      and every at, puzzle in result { puzzle == submissions[at].puzzle }
   }
 
-  drafts.map(draft => accepted(draft))
+  submissions.map(submission => accepted(submission))
 }
 
-fn accepted(draft: Draft) -> Puzzle fails Problem {
+fn accepted(submission: Submission) -> Puzzle fails Problem {
   claim if succeeds {
-    has_no_added_line(result.program)
+    result == submission.puzzle
+      and has_no_added_line(result.program)
       and is_breakable_by_stepping(result.program)
-      and is_won_by(result, draft.puzzle.program)
-  }
-
-  claim if succeeds {
-    result == offered(draft) and result.longest_hold == draft.puzzle.longest_hold
+      and is_won_by(result, submission.answer)
   }
 
   claim if fails problem {
-    problem.line_number == draft.line_number
-      and has_cause_for_refusal(
-        offered(draft).program,
-        draft.puzzle.program,
-        draft.puzzle.longest_hold,
-      )
+    problem.line_number == submission.line_number
+      and has_cause_for_refusal(submission.puzzle, submission.answer)
   }
 
-  puzzle = offered(draft)
-  if refusal(puzzle.program, draft.puzzle.program, puzzle.longest_hold) is some(reason) {
-    fail Problem { line_number: draft.line_number, reason }
+  if refusal(submission) is some(reason) {
+    fail Problem { line_number: submission.line_number, reason }
   }
 
-  puzzle
+  submission.puzzle
 }
 
-fn offered(draft: Draft) -> Puzzle {
-  Puzzle { ..draft.puzzle, program: without_answer(draft.puzzle.program) }
-}
-
-fn without_answer(answer: Program) -> Program {
-  claim has_no_added_line(result) and is_repair_of(answer, result)
-
-  threads = answer.threads.map(thread => {
-    Thread { name: thread.name, lines: thread.lines.filter(line => line is :given(_)) }
-  })
-
-  Program { ..answer, threads }
-}
-
-// Why a student couldn't win this program, or none if the answer shows that they can.
-fn refusal(program: Program, answer: Program, longest_hold: HoldLimit?) -> Text? {
+// Why a student couldn't win this puzzle, or none if its answer shows that they can.
+fn refusal(submission: Submission) -> Text? {
   claim if result is none {
-    is_breakable_by_stepping(program)
-      and keeps_limit(answer, longest_hold)
-      and is_unbreakable(answer)
-      and search.search(answer, max_budget) is :correct(_)
+    is_breakable_by_stepping(submission.puzzle.program)
+      and is_won_by(submission.puzzle, submission.answer)
+  } else {
+    has_cause_for_refusal(submission.puzzle, submission.answer)
   }
 
-  claim if result is not none { has_cause_for_refusal(program, answer, longest_hold) }
+  program = submission.puzzle.program
+  answer = submission.answer
 
   // The search has looked at the start, which is where the empty schedule leads.
   prove replayed(program, []) == start(program)
@@ -124,7 +99,7 @@ fn refusal(program: Program, answer: Program, longest_hold: HoldLimit?) -> Text?
     :unfinished(_) => return unfinished("for a schedule that breaks the puzzle")
   }
 
-  if holds.first_too_long(answer, longest_hold) is some(hold) {
+  if holds.first_too_long(answer, submission.puzzle.longest_hold) is some(hold) {
     return "The answer has a hold that's over the limit.\n{view.long_hold(answer, hold)}"
   }
 
@@ -145,12 +120,4 @@ fn unfinished(search_name: Str) -> Text {
 fn shortest(program: Program, schedule: [ThreadId]) -> Text {
   if schedule.is_empty() { return "The shortest schedule is empty." }
   "A shortest schedule: step {schedule.map(id => program.threads[id].name).join(" ")}"
-}
-
-// Two teachers who wrote the same puzzle, with different answers, give students the very same
-// thing.
-pub proof fn answer_is_hidden(first: Draft, second: Draft) {
-  require Puzzle { ..first.puzzle, program: second.puzzle.program } == second.puzzle
-  require is_repair_of(first.puzzle.program, second.puzzle.program)
-  claim offered(first) == offered(second)
 }

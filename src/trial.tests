@@ -1,4 +1,5 @@
 import ./plain
+import ./program { Thread }
 import ./samples {
   Sketch, bom, crowd, half_answered_till, ordered_till, outcome, shop, shop_limited_to, sloppy,
   till, unmarked, with_line, without_line,
@@ -31,7 +32,7 @@ test "a puzzle that fails before anyone takes a step is refused, though its answ
     thread: bob
       wait go
     """
-  expect search.search(puzzle_file.parse(stuck)[0].puzzle.program, max_budget) is :correct(_)
+  expect search.search(puzzle_file.parse(stuck)[0].answer, max_budget) is :correct(_)
   expect outcome(() => load(stuck)) == """
     line 1: This puzzle fails before anyone takes a step.
     DEADLOCK: every thread that hasn't finished is blocked.
@@ -100,8 +101,8 @@ test "a search may use 200,000 states, and one that needs more is named" {
 
 test "a random puzzle is accepted or refused as the plain model says" (sketch: Sketch) {
   file = sketch.file()
-  puzzle = plain.census(puzzle_file.parse(unmarked(file))[0].puzzle.program, max_budget)
-  answered = puzzle_file.parse(file)[0].puzzle.program
+  puzzle = plain.census(puzzle_file.parse(unmarked(file))[0].answer, max_budget)
+  answered = puzzle_file.parse(file)[0].answer
   answer = plain.census(answered, max_budget)
   reply = outcome(() => load(file))
   if puzzle.shortest_failure == 0 {
