@@ -1,6 +1,5 @@
 // Reads the pieces of a teacher's puzzle: names, numbers, promises and the threads' lines. Any word
 // can be a name, even `is` or `until`, so words are told apart by their positions alone.
-import ./command { Mistake }
 import ./holds { HoldLimit }
 import ./program {
   Instruction, Line, Number, Program, Promise, Relation, Source, Timing, VariableId, max_lines,
@@ -10,13 +9,16 @@ import ./program {
 const max_name_size = 12
 const max_permits = 50
 
-pub fn name(word: Str) -> Text fails Mistake {
+// What's wrong with a piece of a teacher's file. puzzle_file adds the line that it's on.
+pub data Flaw { reason: Text }
+
+pub fn name(word: Str) -> Text fails Flaw {
   is_name = word.size <= max_name_size
     and word.get(0) is some('a'..='z')
     and word.bytes.all(byte => byte is 'a'..='z' | '0'..='9' | '_')
   if not is_name {
-    fail Mistake {
-      advice: "A name is up to {max_name_size} lower-case letters, digits and underscores, "
+    fail Flaw {
+      reason: "A name is up to {max_name_size} lower-case letters, digits and underscores, "
         + "and begins with a letter.",
     }
   }
@@ -24,19 +26,19 @@ pub fn name(word: Str) -> Text fails Mistake {
   word
 }
 
-pub fn number(word: Str) -> Number fails Mistake {
+pub fn number(word: Str) -> Number fails Flaw {
   if word.to_int() is some(value) and Number.of(value) is some(checked) { return checked }
-  fail Mistake { advice: "'{word}' isn't a number from -{max_number} to {max_number}." }
+  fail Flaw { reason: "'{word}' isn't a number from -{max_number} to {max_number}." }
 }
 
-pub fn permits(word: Str) -> u8 fails Mistake {
+pub fn permits(word: Str) -> u8 fails Flaw {
   if word.to_int() is some(count) and 0 <= count <= max_permits { return u8(count) }
-  fail Mistake { advice: "A semaphore starts with 0 to {max_permits} permits." }
+  fail Flaw { reason: "A semaphore starts with 0 to {max_permits} permits." }
 }
 
-pub fn hold_limit(word: Str) -> HoldLimit fails Mistake {
+pub fn hold_limit(word: Str) -> HoldLimit fails Flaw {
   if word.to_int() is some(count) and HoldLimit.of(count) is some(limit) { return limit }
-  fail Mistake { advice: "The longest hold is a number from 1 to {max_lines}." }
+  fail Flaw { reason: "The longest hold is a number from 1 to {max_lines}." }
 }
 
 // A promise may come before its variables, so it holds their names until they've all been read.
@@ -51,13 +53,13 @@ pub fn WrittenPromise.resolved(self, program: Program) -> Promise {
 }
 
 // Reads a promise about these variables, such as "always, a + b is at most 1".
-pub fn promise(text: Str, variables: [Text]) -> WrittenPromise fails Mistake {
-  misworded = Mistake { advice: "Write a promise like this one: always, a + b is at most 1" }
+pub fn promise(text: Str, variables: [Text]) -> WrittenPromise fails Flaw {
+  misworded = Flaw { reason: "Write a promise like this one: always, a + b is at most 1" }
   (when, rest) = text.cut(',')
   timing: Timing = match when.words().list() {
     ["at", "the", "end"] => :at_end
     ["always"] => :always
-    else => fail Mistake { advice: "Begin a promise with 'at the end,' or 'always,'." }
+    else => fail Flaw { reason: "Begin a promise with 'at the end,' or 'always,'." }
   }
 
   var names = (rest else fail misworded).split('+').map(term => term.trim())
@@ -71,7 +73,7 @@ pub fn promise(text: Str, variables: [Text]) -> WrittenPromise fails Mistake {
 
   names.push(last[0])
   if names.size > max_variables {
-    fail Mistake { advice: "A promise adds up at most {max_variables} variables." }
+    fail Flaw { reason: "A promise adds up at most {max_variables} variables." }
   }
 
   terms = names.map(term => variables[find("variable", variables, term)])
@@ -79,15 +81,15 @@ pub fn promise(text: Str, variables: [Text]) -> WrittenPromise fails Mistake {
 }
 
 // Reads a thread's line, as the board shows it. One that's marked + is part of the answer.
-pub fn line(text: Str, program: Program) -> Line fails Mistake {
+pub fn line(text: Str, program: Program) -> Line fails Flaw {
   marked = text.strip_prefix("+") else return :given(instruction(text, program))
   :sync(sync) = instruction(marked, program)
-    else fail Mistake { advice: "A line that's marked + may only lock, unlock, wait or signal." }
+    else fail Flaw { reason: "A line that's marked + may only lock, unlock, wait or signal." }
 
   :added(sync)
 }
 
-fn instruction(text: Str, program: Program) -> Instruction fails Mistake {
+fn instruction(text: Str, program: Program) -> Instruction fails Flaw {
   variables = program.variables.map(variable => variable.name)
   semaphores = program.semaphores.map(semaphore => semaphore.name)
   words = text.words().list()
@@ -104,22 +106,20 @@ fn instruction(text: Str, program: Program) -> Instruction fails Mistake {
     ["unlock", target] => :sync(:unlock(find("lock", program.locks, target)))
     ["wait", target] => :sync(:wait(find("semaphore", semaphores, target)))
     ["signal", target] => :sync(:signal(find("semaphore", semaphores, target)))
-    else => fail Mistake {
-      advice: "Write a thread's line as the board shows it, as in: r = read x",
-    }
+    else => fail Flaw { reason: "Write a thread's line as the board shows it, as in: r = read x" }
   }
 }
 
-fn source(words: [Str]) -> Source fails Mistake {
+fn source(words: [Str]) -> Source fails Flaw {
   match words {
     ["r"] => :register_plus(0)
     ["r", "+", amount] => :register_plus(number(amount))
     ["r", "-", amount] => :register_plus(-number(amount))
     [value] => :constant(number(value))
-    else => fail Mistake { advice: "A write stores a number, r, r + N or r - N." }
+    else => fail Flaw { reason: "A write stores a number, r, r + N or r - N." }
   }
 }
 
-fn find(kind: Str, names: [Text], word: Str) -> Size fails Mistake {
-  names.find(word) else fail Mistake { advice: "This puzzle has no {kind} called '{word}'." }
+fn find(kind: Str, names: [Text], word: Str) -> Size fails Flaw {
+  names.find(word) else fail Flaw { reason: "This puzzle has no {kind} called '{word}'." }
 }

@@ -2,15 +2,15 @@ import ./program { Semaphore, Variable }
 
 expect name(each("a", "x_1", "cash_in_till")).size > 0
 
-expect name(each("", "cash_in_tills", "Ann", "aNn", "1a", "_a", "a b", "a-b", "é")) fails Mistake {
+expect name(each("", "cash_in_tills", "Ann", "aNn", "1a", "_a", "a b", "a-b", "é")) fails Flaw {
   ..,
 }
 
 expect number("-300") == -300 and number("300") == 300
-expect number(each("301", "-301", "65536", "99999999999999999999", "1.0", "")) fails Mistake { .. }
+expect number(each("301", "-301", "65536", "99999999999999999999", "1.0", "")) fails Flaw { .. }
 
 expect permits("0") == 0 and permits("50") == 50
-expect permits(each("-1", "51", "256", "")) fails Mistake { .. }
+expect permits(each("-1", "51", "256", "")) fails Flaw { .. }
 
 const variables: List<Text> = ["x", "is", "at", "r"]
 
@@ -42,7 +42,7 @@ test "a promise needs its timing, one to four variables and a bound" {
     "always, x is below 1",
     "always, x is at most 301",
   )
-  expect promise(text, variables) fails Mistake { .. }
+  expect promise(text, variables) fails Flaw { .. }
 }
 
 const declared: Program = Program {
@@ -99,5 +99,5 @@ test "any other line is refused" {
     "if r > 0: lock m",
     "wait until x is 301",
   )
-  expect line(text, declared) fails Mistake { .. }
+  expect line(text, declared) fails Flaw { .. }
 }

@@ -1,8 +1,8 @@
 // Reads a teacher's file of puzzles from the top, as far as its first problem. README.md has the
 // format.
-import ./command { Mistake }
+import ./command
 import ./holds { HoldLimit }
-import ./notation { WrittenPromise }
+import ./notation { Flaw, WrittenPromise }
 import ./program {
   Line, Program, Semaphore, Thread, Variable, max_lines, max_locks, max_semaphores, max_threads,
   max_variables,
@@ -37,9 +37,9 @@ data Row { number: Size, heading: Heading?, text: Str }
 
 fn Row.problem(self, reason: Str) -> Problem { Problem { line_number: @number, reason } }
 
-// Turns a mistake into a problem at this row.
-fn Row.blame<T: Owned>(self, action: fn() -> T fails Mistake) -> T fails Problem {
-  action() catch mistake { fail @problem(mistake.advice) }
+// Turns a flaw into a problem at this row.
+fn Row.blame<T: Owned>(self, action: fn() -> T fails Flaw) -> T fails Problem {
+  action() catch flaw { fail @problem(flaw.reason) }
 }
 
 fn rows_of(text: Str) -> List<Row> {
@@ -140,17 +140,17 @@ fn texts_of(rows: [Row], heading: Heading) -> List<Str> {
 }
 
 // `variables` names all of the puzzle's variables, including those that are declared further down.
-fn Reader.read_heading(edit self, row: Row, variables: [Text]) fails Mistake {
-  heading = row.heading else fail Mistake {
-    advice: "A heading goes here: {Heading.all.map(known => known.label).join(", ")}.",
+fn Reader.read_heading(edit self, row: Row, variables: [Text]) fails Flaw {
+  heading = row.heading else fail Flaw {
+    reason: "A heading goes here: {Heading.all.map(known => known.label).join(", ")}.",
   }
 
   match heading {
     :title => {
-      if @title is not none { fail Mistake { advice: "This puzzle already has a title." } }
-      if row.text.is_empty() { fail Mistake { advice: "A title can't be empty." } }
+      if @title is not none { fail Flaw { reason: "This puzzle already has a title." } }
+      if row.text.is_empty() { fail Flaw { reason: "A title can't be empty." } }
       @title = Title.of(row.text)
-        else fail Mistake { advice: "A title has at most {max_title_length} characters." }
+        else fail Flaw { reason: "A title has at most {max_title_length} characters." }
     }
     :variable => {
       check_room(@program.variables.size, max_variables, "variables")
@@ -172,7 +172,7 @@ fn Reader.read_heading(edit self, row: Row, variables: [Text]) fails Mistake {
     }
     :longest_hold => {
       if @longest_hold is not none {
-        fail Mistake { advice: "This puzzle already has a longest hold." }
+        fail Flaw { reason: "This puzzle already has a longest hold." }
       }
 
       @longest_hold = notation.hold_limit(row.text)
@@ -183,10 +183,10 @@ fn Reader.read_heading(edit self, row: Row, variables: [Text]) fails Mistake {
 }
 
 // Reads "cash = 20" as a new name, and the text of its starting value.
-fn Reader.declaration(edit self, text: Str) -> (Text, Text) fails Mistake {
+fn Reader.declaration(edit self, text: Str) -> (Text, Text) fails Flaw {
   (name, value) = setting(text)
   if value.is_empty() {
-    fail Mistake { advice: "Give a name and a number, as in: x = 0" }
+    fail Flaw { reason: "Give a name and a number, as in: x = 0" }
   }
 
   (new_name(name, edit @names), value)
@@ -221,15 +221,15 @@ fn Reader.read_thread(edit self, opening: Row, rows: [Row]) fails Problem {
   @program.threads.push(Thread { name, lines })
 }
 
-fn new_name(word: Str, edit taken: List<Text>) -> Text fails Mistake {
+fn new_name(word: Str, edit taken: List<Text>) -> Text fails Flaw {
   name = notation.name(word)
-  if taken.has(name) { fail Mistake { advice: "The name {name} is already taken." } }
+  if taken.has(name) { fail Flaw { reason: "The name {name} is already taken." } }
   taken.push(name)
   name
 }
 
-fn check_room(count: Size, limit: Size, things: Str) fails Mistake {
+fn check_room(count: Size, limit: Size, things: Str) fails Flaw {
   if count >= limit {
-    fail Mistake { advice: "A puzzle has at most {limit} {things}." }
+    fail Flaw { reason: "A puzzle has at most {limit} {things}." }
   }
 }
