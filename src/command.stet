@@ -60,6 +60,12 @@ pub fn parse(line: [u8]) -> Command fails Mistake {
   }
 }
 
+// Whether a word by itself would be taken for a command. Some, such as `play`, need more words, so
+// `parse` fails with advice. It never does that for a word that it doesn't know.
+pub fn is_name(word: Str) -> Bool {
+  (parse(word) is not :other(_)) catch _ { true }
+}
+
 fn parse_add(words: [Text]) -> Command? {
   [thread, number, verb, name] = words else return none
   :add(thread, try number.to_int(), try Verb.from_name(verb), name)
@@ -86,3 +92,6 @@ expect parse("") == :show
 expect parse(each("play", "play a b")) fails Mistake { .. }
 expect parse(each("a b", "list all", "qiut")) is :other(_)
 expect parse([0xff, 0]) is :other(_)
+
+expect is_name(each("help", "exit", "play", "wrap"))
+expect not is_name(each("ann", "player"))

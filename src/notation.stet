@@ -3,7 +3,7 @@
 import ./holds { HoldLimit }
 import ./program {
   Instruction, Line, Number, Program, Promise, Relation, Source, Timing, VariableId, max_lines,
-  max_number, max_variables,
+  max_number, max_terms,
 }
 
 const max_name_size = 12
@@ -72,8 +72,8 @@ pub fn promise(text: Str, variables: [Text]) -> WrittenPromise fails Flaw {
   }
 
   names.push(last[0])
-  if names.size > max_variables {
-    fail Flaw { reason: "A promise adds up at most {max_variables} variables." }
+  if names.size > max_terms {
+    fail Flaw { reason: "A promise adds up at most {max_terms} variables." }
   }
 
   terms = names.map(term => variables[find("variable", variables, term)])

@@ -6,6 +6,7 @@ pub const max_variables = 4
 pub const max_locks = 8
 pub const max_semaphores = 2
 pub const max_lines = 40  // in one thread
+pub const max_terms = 4   // in one promise
 
 // A number that's written in a puzzle.
 pub const max_number = 300
@@ -49,7 +50,7 @@ pub type Relation = equals | at_most | at_least
 
 // Compares the sum of some variables with a bound.
 pub data Promise { timing: Timing, terms: List<VariableId>, relation: Relation, bound: i16 }
-  where terms.size <= max_variables
+  where terms.size <= max_terms
 
 pub data Program {
   threads: List<Thread>,

@@ -10,9 +10,18 @@ import ./program {
 import ./puzzles { Puzzle, Title, max_title_length }
 import ./submission { Submission }
 
-const max_puzzles = 50
-const max_promises = 4
 const min_threads = 2
+
+// Each is named for the things that it counts, and that name goes into a refusal.
+table Limit  | within: Str | most: Size {
+  puzzles    | "file"      | 50
+  variables  | "puzzle"    | max_variables
+  locks      | "puzzle"    | max_locks
+  semaphores | "puzzle"    | max_semaphores
+  promises   | "puzzle"    | 4
+  threads    | "puzzle"    | max_threads
+  lines      | "thread"    | max_lines
+}
 
 // Why a file is refused.
 pub data Problem { line_number: Size, reason: Text }
@@ -87,10 +96,7 @@ pub fn parse(text: Str) -> List<Submission> fails Problem {
   var submissions = List<Submission>(), names = puzzles.built_in.map(puzzle => puzzle.name)
   for section in sections(rows, :puzzle) {
     opening = section[0]
-    if submissions.size == max_puzzles {
-      fail opening.problem("A file has at most {max_puzzles} puzzles.")
-    }
-
+    opening.blame(() => check_room(submissions.size, :puzzles))
     name = opening.blame(() => new_name(opening.text, edit names))
     submissions.push(Submission(opening.number, parse_puzzle(name, section)))
   }
@@ -153,21 +159,21 @@ fn Reader.read_heading(edit self, row: Row, variables: [Text]) fails Flaw {
         else fail Flaw { reason: "A title has at most {max_title_length} characters." }
     }
     :variable => {
-      check_room(@program.variables.size, max_variables, "variables")
+      check_room(@program.variables.size, :variables)
       (name, value) = @declaration(row.text)
       @program.variables.push(Variable { name, initial: notation.number(value) })
     }
     :lock => {
-      check_room(@program.locks.size, max_locks, "locks")
+      check_room(@program.locks.size, :locks)
       @program.locks.push(new_name(row.text, edit @names))
     }
     :semaphore => {
-      check_room(@program.semaphores.size, max_semaphores, "semaphores")
+      check_room(@program.semaphores.size, :semaphores)
       (name, value) = @declaration(row.text)
       @program.semaphores.push(Semaphore { name, permits: notation.permits(value) })
     }
     :promise => {
-      check_room(@promises.size, max_promises, "promises")
+      check_room(@promises.size, :promises)
       @promises.push(notation.promise(row.text, variables))
     }
     :longest_hold => {
@@ -199,18 +205,19 @@ fn setting(text: Str) -> (Str, Str) {
 
 fn Reader.read_thread(edit self, opening: Row, rows: [Row]) fails Problem {
   name = opening.blame(() => {
-    check_room(@program.threads.size, max_threads, "threads")
+    check_room(@program.threads.size, :threads)
     new_name(opening.text, edit @names)
   })
 
   // The board shows a lock's holder or else "free", and a thread's name by itself is a step.
-  is_command = (command.parse(name) is not :other(_)) catch _ { true }
-  if name == "free" or is_command { fail opening.problem("A thread can't be called {name}.") }
+  if name == "free" or command.is_name(name) {
+    fail opening.problem("A thread can't be called {name}.")
+  }
 
   var lines = List<Line>()
   for row in rows {
     if row.heading is not none { fail row.problem("Headings go before a puzzle's threads.") }
-    if lines.size == max_lines { fail row.problem("A thread has at most {max_lines} lines.") }
+    row.blame(() => check_room(lines.size, :lines))
     lines.push(row.blame(() => notation.line(row.text, @program)))
   }
 
@@ -228,8 +235,9 @@ fn new_name(word: Str, edit taken: List<Text>) -> Text fails Flaw {
   name
 }
 
-fn check_room(count: Size, limit: Size, things: Str) fails Flaw {
-  if count >= limit {
-    fail Flaw { reason: "A puzzle has at most {limit} {things}." }
+// Fails if there's no room for one more.
+fn check_room(count: Size, limit: Limit) fails Flaw {
+  if count >= limit.most {
+    fail Flaw { reason: "A {limit.within} has at most {limit.most} {limit.name}." }
   }
 }
