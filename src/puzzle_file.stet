@@ -26,8 +26,8 @@ table Limit  | within: Str | most: Size {
 // Why a file is refused.
 pub data Problem { line_number: Size, reason: Text }
 
+// These come between a puzzle's first line and its first thread.
 table Heading  | label: Str {
-  puzzle       | "puzzle"
   title        | "title"
   story        | "story"
   attack_hint  | "attack hint"
@@ -38,11 +38,12 @@ table Heading  | label: Str {
   semaphore    | "semaphore"
   promise      | "promise"
   longest_hold | "longest hold"
-  thread       | "thread"
 }
 
-// A line of the file that isn't blank or a comment. `text` is what follows its heading, if any.
-data Row { number: Size, heading: Heading?, text: Str }
+type RowKind = puzzle | heading(Heading) | thread | unlabeled
+
+// A line of the file that isn't blank or a comment. `text` is what follows its label, if any.
+data Row { number: Size, kind: RowKind, text: Str }
 
 fn Row.problem(self, reason: Str) -> Problem { Problem { line_number: @number, reason } }
 
@@ -57,15 +58,22 @@ fn rows_of(text: Str) -> List<Row> {
     line = without_byte_order_marks(untrimmed).trim()
     if line.is_empty() or line.starts_with("#") { continue }
     (label, rest) = line.cut(':')
-    if rest is some(value)
-        and Heading.all.first_where(known => known.label == label) is some(heading) {
-      rows.push(Row { number: at + 1, heading, text: value.trim() })
+    if rest is some(value) and kind_of(label) is some(kind) {
+      rows.push(Row { number: at + 1, kind, text: value.trim() })
     } else {
-      rows.push(Row { number: at + 1, heading: none, text: line })
+      rows.push(Row { number: at + 1, kind: :unlabeled, text: line })
     }
   }
 
   rows
+}
+
+fn kind_of(label: Str) -> RowKind? {
+  match label {
+    "puzzle" => :puzzle
+    "thread" => :thread
+    else => :heading(try Heading.all.first_where(heading => heading.label == label))
+  }
 }
 
 // Some editors begin each file with a mark, so once files are joined, any line may begin with some.
@@ -75,11 +83,11 @@ fn without_byte_order_marks(line: Str) -> Str {
   rest
 }
 
-// Cuts the rows before each that has this heading. The first row always begins a section.
-fn sections(rows: [Row], heading: Heading) -> List<[Row]> {
+// Cuts the rows before each of this kind. The first row always begins a section.
+fn sections(rows: [Row], kind: RowKind) -> List<[Row]> {
   var parts = List<[Row]>(), start = 0
   for end in 1..=rows.size {
-    if end == rows.size or rows[end].heading == heading {
+    if end == rows.size or rows[end].kind == kind {
       parts.push(rows[start..end])
       start = end
     }
@@ -91,7 +99,7 @@ fn sections(rows: [Row], heading: Heading) -> List<[Row]> {
 pub fn parse(text: Str) -> List<Submission> fails Problem {
   rows = rows_of(text)
   first = rows.first() else fail Problem { line_number: 1, reason: "The file has no puzzle." }
-  if first.heading is not some(:puzzle) { fail first.problem("Begin with: puzzle: NAME") }
+  if first.kind is not :puzzle { fail first.problem("Begin with: puzzle: NAME") }
 
   var submissions = List<Submission>(), names = puzzles.built_in.map(puzzle => puzzle.name)
   for section in sections(rows, :puzzle) {
@@ -142,13 +150,14 @@ fn parse_puzzle(name: Str, rows: [Row]) -> Puzzle fails Problem {
 }
 
 fn texts_of(rows: [Row], heading: Heading) -> List<Str> {
-  rows.filter(row => row.heading == heading).map(row => row.text)
+  rows.filter(row => row.kind == :heading(heading)).map(row => row.text)
 }
 
 // `variables` names all of the puzzle's variables, including those that are declared further down.
 fn Reader.read_heading(edit self, row: Row, variables: [Text]) fails Flaw {
-  heading = row.heading else fail Flaw {
-    reason: "A heading goes here: {Heading.all.map(known => known.label).join(", ")}.",
+  :heading(heading) = row.kind else {
+    labels = Heading.all.map(known => known.label).join(", ")
+    fail Flaw { reason: "A heading goes here: puzzle, {labels}, thread." }
   }
 
   match heading {
@@ -184,7 +193,6 @@ fn Reader.read_heading(edit self, row: Row, variables: [Text]) fails Flaw {
       @longest_hold = notation.hold_limit(row.text)
     }
     :story | :attack_hint | :repair_hint | :lesson => {}  // Any text will do.
-    :puzzle | :thread => panic("these begin sections of their own")
   }
 }
 
@@ -216,7 +224,7 @@ fn Reader.read_thread(edit self, opening: Row, rows: [Row]) fails Problem {
 
   var lines = List<Line>()
   for row in rows {
-    if row.heading is not none { fail row.problem("Headings go before a puzzle's threads.") }
+    if row.kind is not :unlabeled { fail row.problem("Headings go before a puzzle's threads.") }
     row.blame(() => check_room(lines.size, :lines))
     lines.push(row.blame(() => notation.line(row.text, @program)))
   }

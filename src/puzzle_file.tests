@@ -112,6 +112,10 @@ test "a bad line is refused at that line" {
   }
 }
 
+expect outcome(() => parse(with_line(till, "story:", "stroy: Each clerk adds 5.")))
+  == "line 3: A heading goes here: puzzle, title, story, attack hint, repair hint, lesson, "
+    + "variable, lock, semaphore, promise, longest hold, thread."
+
 test "a puzzle may limit its holds to between 1 and 40 lines, and that's its own limit alone" {
   limit = each(1, 2, 40)
   file = shop_limited_to("{limit}")
