@@ -2,8 +2,8 @@
 // can be a name, even `is` or `until`, so words are told apart by their positions alone.
 import ./holds { HoldLimit }
 import ./program {
-  Instruction, Line, Number, Program, Promise, Relation, Source, Timing, VariableId, max_lines,
-  max_number, max_terms,
+  Instruction, Line, Number, Program, Promise, Relation, Source, Timing, Variable, VariableId,
+  max_lines, max_number, max_terms,
 }
 
 const max_name_size = 12
@@ -44,9 +44,9 @@ pub fn hold_limit(word: Str) -> HoldLimit fails Flaw {
 // A promise may come before its variables, so it holds their names until they've all been read.
 pub data WrittenPromise { timing: Timing, terms: List<Text>, relation: Relation, bound: Number }
 
-pub fn WrittenPromise.resolved(self, program: Program) -> Promise {
+pub fn WrittenPromise.resolved(self, variables: [Variable]) -> Promise {
   terms: List<VariableId> = @terms.map(term => {
-    program.variables.find_where(variable => variable.name == term) else panic("it was declared")
+    variables.find_where(variable => variable.name == term) else panic("it was declared")
   })
 
   Promise { timing: @timing, terms, relation: @relation, bound: @bound }

@@ -1,4 +1,4 @@
-import ./program { Semaphore, Variable }
+import ./program { Semaphore }
 
 expect name(each("a", "x_1", "cash_in_till")).size > 0
 
@@ -53,7 +53,7 @@ const declared: Program = Program {
   promises: [],
 }
 
-expect promise("always, r + x is 1", variables).resolved(declared)
+expect promise("always, r + x is 1", variables).resolved(declared.variables)
   == Promise { timing: :always, terms: [1, 0], relation: :equals, bound: 1 }
 
 test "each form of line is read as what it does" {

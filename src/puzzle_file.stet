@@ -112,28 +112,26 @@ pub fn parse(text: Str) -> List<Submission> fails Problem {
   submissions
 }
 
-// A puzzle that's partway through being read.
-type Reader {
-  program: Program = Program { threads: [], variables: [], promises: [] },
-  promises: List<WrittenPromise> = [],
-  names: List<Text> = [],  // of its variables, locks, semaphores and threads
-  title: Title? = none,
-  longest_hold: HoldLimit? = none,
-}
-
 fn parse_puzzle(name: Str, rows: [Row]) -> Puzzle fails Problem {
   opening = rows[0]
   parts = sections(rows, :thread)
   headings = parts[0][1..]
-  variables = texts_of(headings, :variable).map(text => copy setting(text).0)
 
-  var reader = Reader {}
-  for row in headings { row.blame(() => reader.read_heading(row, variables)) }
-  title = reader.title else fail opening.problem("This puzzle has no title.")
-  reader.program.promises = reader.promises.map(promise => promise.resolved(reader.program))
+  // A promise may come before its variables, and has to be checked at its own line so that the
+  // first problem is the one that's named. So the variables' names are gathered ahead, unchecked.
+  all_variables = texts_of(headings, :variable).map(text => copy setting(text).0)
 
-  for part in parts[1..] { reader.read_thread(part[0], part[1..]) }
-  if reader.program.threads.size < min_threads {
+  var header = Header {}
+  for row in headings { row.blame(() => header.read_heading(row, all_variables)) }
+  title = header.title else fail opening.problem("This puzzle has no title.")
+
+  var program = header.program()
+  for part in parts[1..] {
+    thread = parse_thread(part[0], part[1..], program, edit header.names)
+    program.threads.push(thread)
+  }
+
+  if program.threads.size < min_threads {
     fail opening.problem("A puzzle needs at least {min_threads} threads.")
   }
 
@@ -144,8 +142,8 @@ fn parse_puzzle(name: Str, rows: [Row]) -> Puzzle fails Problem {
     attack_hint: texts_of(headings, :attack_hint).join("\n"),
     repair_hint: texts_of(headings, :repair_hint).join("\n"),
     lesson: texts_of(headings, :lesson).join("\n"),
-    program: reader.program,
-    longest_hold: reader.longest_hold,
+    program,
+    longest_hold: header.longest_hold,
   }
 }
 
@@ -153,8 +151,29 @@ fn texts_of(rows: [Row], heading: Heading) -> List<Str> {
   rows.filter(row => row.kind == :heading(heading)).map(row => row.text)
 }
 
-// `variables` names all of the puzzle's variables, including those that are declared further down.
-fn Reader.read_heading(edit self, row: Row, variables: [Text]) fails Flaw {
+// What a puzzle's headings have said so far.
+type Header {
+  title: Title? = none,
+  variables: List<Variable> = [],
+  locks: List<Text> = [],
+  semaphores: List<Semaphore> = [],
+  promises: List<WrittenPromise> = [],
+  longest_hold: HoldLimit? = none,
+  names: List<Text> = [],  // that are taken, and that a thread can't have either
+}
+
+// The program, with no threads yet. Requires that all of the headings have been read.
+fn Header.program(self) -> Program {
+  Program {
+    threads: [],
+    variables: @variables,
+    locks: @locks,
+    semaphores: @semaphores,
+    promises: @promises.map(promise => promise.resolved(@variables)),
+  }
+}
+
+fn Header.read_heading(edit self, row: Row, all_variables: [Text]) fails Flaw {
   :heading(heading) = row.kind else {
     labels = Heading.all.map(known => known.label).join(", ")
     fail Flaw { reason: "A heading goes here: puzzle, {labels}, thread." }
@@ -168,22 +187,22 @@ fn Reader.read_heading(edit self, row: Row, variables: [Text]) fails Flaw {
         else fail Flaw { reason: "A title has at most {max_title_length} characters." }
     }
     :variable => {
-      check_room(@program.variables.size, :variables)
+      check_room(@variables.size, :variables)
       (name, value) = @declaration(row.text)
-      @program.variables.push(Variable { name, initial: notation.number(value) })
+      @variables.push(Variable { name, initial: notation.number(value) })
     }
     :lock => {
-      check_room(@program.locks.size, :locks)
-      @program.locks.push(new_name(row.text, edit @names))
+      check_room(@locks.size, :locks)
+      @locks.push(new_name(row.text, edit @names))
     }
     :semaphore => {
-      check_room(@program.semaphores.size, :semaphores)
+      check_room(@semaphores.size, :semaphores)
       (name, value) = @declaration(row.text)
-      @program.semaphores.push(Semaphore { name, permits: notation.permits(value) })
+      @semaphores.push(Semaphore { name, permits: notation.permits(value) })
     }
     :promise => {
       check_room(@promises.size, :promises)
-      @promises.push(notation.promise(row.text, variables))
+      @promises.push(notation.promise(row.text, all_variables))
     }
     :longest_hold => {
       if @longest_hold is not none {
@@ -197,7 +216,7 @@ fn Reader.read_heading(edit self, row: Row, variables: [Text]) fails Flaw {
 }
 
 // Reads "cash = 20" as a new name, and the text of its starting value.
-fn Reader.declaration(edit self, text: Str) -> (Text, Text) fails Flaw {
+fn Header.declaration(edit self, text: Str) -> (Text, Text) fails Flaw {
   (name, value) = setting(text)
   if value.is_empty() {
     fail Flaw { reason: "Give a name and a number, as in: x = 0" }
@@ -211,11 +230,11 @@ fn setting(text: Str) -> (Str, Str) {
   (name.trim(), (value else "").trim())
 }
 
-fn Reader.read_thread(edit self, opening: Row, rows: [Row]) fails Problem {
-  name = opening.blame(() => {
-    check_room(@program.threads.size, :threads)
-    new_name(opening.text, edit @names)
-  })
+// Reads one more thread for this program.
+fn parse_thread(opening: Row, rows: [Row], program: Program, edit taken: List<Text>) -> Thread
+    fails Problem {
+  opening.blame(() => check_room(program.threads.size, :threads))
+  name = opening.blame(() => new_name(opening.text, edit taken))
 
   // The board shows a lock's holder or else "free", and a thread's name by itself is a step.
   if name == "free" or command.is_name(name) {
@@ -226,14 +245,14 @@ fn Reader.read_thread(edit self, opening: Row, rows: [Row]) fails Problem {
   for row in rows {
     if row.kind is not :unlabeled { fail row.problem("Headings go before a puzzle's threads.") }
     row.blame(() => check_room(lines.size, :lines))
-    lines.push(row.blame(() => notation.line(row.text, @program)))
+    lines.push(row.blame(() => notation.line(row.text, program)))
   }
 
   if not lines.any(line => line is :given(_)) {
     fail opening.problem("A thread needs a line that isn't marked +.")
   }
 
-  @program.threads.push(Thread { name, lines })
+  Thread { name, lines }
 }
 
 fn new_name(word: Str, edit taken: List<Text>) -> Text fails Flaw {
