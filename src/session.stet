@@ -1,12 +1,14 @@
 // One student's side of the dialogue. Nothing here is shared with another connection.
 import unicode
-import ./command { Command, Mistake, Verb }
+import ./command { Command, Mistake }
 import ./game { Game, RepairLocked, Stage }
 import ./holds { LongHold, keeps_limit }
+import ./lookup { UnknownName }
 import ./machine
-import ./program { LockId, Program, SemaphoreId, Sync, ThreadId, max_lines }
+import ./program { Program, max_lines }
 import ./puzzles { Puzzle }
 import ./repair { Edit, EditRefusal }
+import ./run { Run }
 import ./search { Budget, is_unbreakable }
 import ./view
 
@@ -47,6 +49,9 @@ pub fn Session.new(offered: [Puzzle]) -> Session {
 }
 
 fn Session.game(self) -> edit Game { @games[@current] }
+
+// Names are always looked up in this, since a repair can't change them.
+fn Session.original(self) -> read Program { @game().original }
 
 table progress(stage: Stage) -> Str {
   :breaking  => ""
@@ -104,6 +109,7 @@ pub fn Session.respond(edit self, request: Command) -> Text {
   @carry_out(request) catch problem {
     match problem {
       Mistake(mistake) => mistake.advice
+      UnknownName(unknown) => view.unknown_name(unknown)
       RepairLocked(_) => "Break the program first. That unlocks repair mode."
       LongHold(hold) => view.long_hold(@game().run.program, hold)
       EditRefusal(:no_such_line) => "That isn't among the thread's lines. Type show to see them."
@@ -135,7 +141,7 @@ fn Session.carry_out(edit self, request: Command) -> Text {
     }
     :step(names) => @step(names)
     :other(words) => {
-      _ = find_thread(@game().original, words[0]) catch _ {
+      _ = lookup.thread(@original(), words[0]) catch _ {
         fail Mistake { advice: "I don't know that command. Type help to see them all." }
       }
 
@@ -143,22 +149,22 @@ fn Session.carry_out(edit self, request: Command) -> Text {
     }
     :undo => {
       if not @game().undo() { fail Mistake { advice: "There's no step to take back." } }
-      @board()
+      board(@game().run)
     }
     :restart => {
       @game().restart()
-      @board()
+      board(@game().run)
     }
     :add(thread, number, verb, name) => {
-      @repair(thread, program => Edit.add(number, find_sync(program, verb, name)))
+      @repair(thread, program => Edit.add(number, lookup.sync(program, verb, name)))
     }
     :wrap(thread, first, last, lock) => {
-      @repair(thread, program => Edit.wrap(first, last, find_lock(program, lock)))
+      @repair(thread, program => Edit.wrap(first, last, lookup.lock(program, lock)))
     }
     :remove(thread, number) => @repair(thread, _ => Edit.remove(number))
     :clear => {
       @game().clear_repair()
-      @board()
+      board(@game().run)
     }
     :defend(budget) => @defend(budget)
     :quit => "Goodbye."
@@ -179,7 +185,7 @@ fn Session.show(self) -> Text {
   puzzle = @puzzles[@current]
   heading = "Puzzle {@current + 1} of {@puzzles.size}: {puzzle.title}"
   (promises, limit) = (view.promises(puzzle.program), view.hold_limit(puzzle.longest_hold))
-  "{join_present([heading, puzzle.story, promises, limit], "\n")}\n\n{@board()}"
+  "{join_present([heading, puzzle.story, promises, limit], "\n")}\n\n{board(@game().run)}"
 }
 
 // A teacher's puzzle may have no story, promise, limit or lesson, and that leaves no gap.
@@ -188,23 +194,22 @@ fn join_present(parts: [Str], separator: Str) -> Text {
 }
 
 // The current run, and how it ended if it has.
-fn Session.board(self) -> Text {
-  run = @game().run
-  board = view.board(run.program, run.state)
+fn board(run: Run) -> Text {
+  shown = view.board(run.program, run.state)
   if run.failure() is some(kind) {
-    "{board}\n\n{view.failure(run.program, run.state, kind)}"
+    "{shown}\n\n{view.failure(run.program, run.state, kind)}"
   } else if machine.is_finished(run.program, run.state) {
     outcome = if run.program.promises.is_empty() { "Nothing failed" } else { "The promise held" }
-    "{board}\n\n{outcome} on this schedule. Try another, with undo or restart."
+    "{shown}\n\n{outcome} on this schedule. Try another, with undo or restart."
   } else {
-    board
+    shown
   }
 }
 
 // Steps each thread in turn, as far as the first that's refused.
-fn Session.step(edit self, names: [Text]) -> Text fails Mistake {
+fn Session.step(edit self, names: [Text]) -> Text fails UnknownName {
+  threads = names.map(name => lookup.thread(@original(), name))
   edit game = @game()
-  threads = names.map(name => find_thread(game.run.program, name))
   (steps_before, stage_before) = (game.run.schedule.size, game.stage)
 
   var refusal: Text? = none
@@ -222,11 +227,11 @@ fn Session.step(edit self, names: [Text]) -> Text fails Mistake {
   var paragraphs = List<Text>()
   if game.run.schedule.size > steps_before {
     paragraphs.push(view.steps(game.run, steps_before))
-    paragraphs.push(@board())
+    paragraphs.push(board(game.run))
   }
 
   if refusal is some(text) { paragraphs.push(text) }
-  if @game().stage != stage_before { paragraphs.push(repair_invitation(@game().original)) }
+  if game.stage != stage_before { paragraphs.push(repair_invitation(game.original)) }
   paragraphs.join("\n\n")
 }
 
@@ -247,11 +252,15 @@ fn repair_invitation(program: Program) -> Text {
 }
 
 // `make_edit` looks up the names in the command, once it's known that the student may repair.
-fn Session.repair(edit self, thread: Str, make_edit: fn(Program) -> Edit fails Mistake) -> Text {
-  edit game = @game()
-  game.check_unlocked()
-  game.repair(find_thread(game.original, thread), make_edit(game.original))
-  @board()
+fn Session.repair(
+  edit self,
+  thread: Str,
+  make_edit: fn(Program) -> Edit fails UnknownName,
+) -> Text {
+  @game().check_unlocked()
+  (id, change) = (lookup.thread(@original(), thread), make_edit(@original()))
+  @game().repair(id, change)
+  board(@game().run)
 }
 
 fn Session.defend(edit self, budget: Budget) -> Text {
@@ -266,39 +275,4 @@ fn Session.defend(edit self, budget: Budget) -> Text {
   }
 
   "{report}\n\n{join_present([@puzzles[@current].lesson, onward], "\n\n")}"
-}
-
-fn find_sync(program: Program, verb: Verb, name: Str) -> Sync fails Mistake {
-  match verb {
-    :lock => :lock(find_lock(program, name))
-    :unlock => :unlock(find_lock(program, name))
-    :wait => :wait(find_semaphore(program, name))
-    :signal => :signal(find_semaphore(program, name))
-  }
-}
-
-fn find_lock(program: Program, name: Str) -> LockId fails Mistake {
-  program.locks.find(name) else fail unknown("lock", program.locks)
-}
-
-fn find_semaphore(program: Program, name: Str) -> SemaphoreId fails Mistake {
-  names = program.semaphores.map(semaphore => semaphore.name)
-  names.find(name) else fail unknown("semaphore", names)
-}
-
-fn unknown(kind: Str, names: [Text]) -> Mistake {
-  choices = if names.is_empty() { "none" } else { names.join(", ") }
-  Mistake { advice: "There's no such {kind}. This puzzle has: {choices}." }
-}
-
-// A thread goes by its name, or by a first letter that no other thread begins with.
-fn find_thread(program: Program, word: Str) -> ThreadId fails Mistake {
-  names = program.threads.map(thread => thread.name)
-  if names.find(word) is some(id) { return id }
-  initials = names.map(name => name.first_bytes(1))
-  if initials.count(initial => initial == word) == 1 and initials.find(word) is some(id) {
-    return id
-  }
-
-  fail unknown("thread", names)
 }

@@ -1,6 +1,7 @@
 // Puts programs and their states into words, for a terminal that's 80 columns wide.
 import unicode
 import ./holds { HoldLimit, LongHold }
+import ./lookup { UnknownName }
 import ./machine { Failure, Obstacle, State }
 import ./program { Instruction, Program, Promise, Source, Sync, ThreadId, max_threads }
 import ./run { Run }
@@ -210,6 +211,11 @@ pub fn failure(program: Program, state: State, kind: Failure) -> Text {
       "LOCK LEFT HELD: {program.threads[id].name} finished holding {locks.join(", ")}."
     }
   }
+}
+
+pub fn unknown_name(unknown: UnknownName) -> Text {
+  choices = if unknown.choices.is_empty() { "none" } else { unknown.choices.join(", ") }
+  "There's no such {unknown.kind.name}. This puzzle has: {choices}."
 }
 
 pub fn long_hold(program: Program, hold: LongHold) -> Text {
