@@ -1,39 +1,14 @@
-// One student's side of the dialogue. Nothing here is shared with another connection.
-import unicode
-import ./command { Command, Mistake }
-import ./game { Game, RepairLocked, Stage }
+// Carries out one student's commands, and leaves the wording of replies to view. Nothing here is
+// shared with another connection.
+import ./command { Command }
+import ./game { Game, RepairLocked }
 import ./holds { LongHold, keeps_limit }
 import ./lookup { UnknownName }
-import ./machine
-import ./program { Program, max_lines }
+import ./program { Program }
 import ./puzzles { Puzzle }
 import ./repair { Edit, EditRefusal }
-import ./run { Run }
 import ./search { Budget, is_unbreakable }
 import ./view
-
-const help = """
-  Puzzles
-    list                    list the puzzles
-    play counter            switch to a puzzle, by its name or number
-    show                    show this puzzle again
-    hint                    get a nudge
-    quit                    leave
-  Scheduling
-    step ann bob ann        run the next line of each of these threads, in order
-    ann b a                 the same, for short
-    undo                    take back one step
-    restart                 take back all of them
-  Repairing, once you've broken a puzzle
-    add ann 1 lock m        insert a line, which becomes ann's line 1. You can
-                            lock or unlock a lock, and wait or signal a semaphore
-    wrap ann 1 2 m          lock m before ann's line 1, and unlock it after line 2
-    remove ann 1            remove a line that you added
-    clear                   remove all of them
-    defend                  let me search for a schedule that breaks your version
-    defend 5000             the same, with a budget of that many schedules, each
-                            of which reaches a different state
-  """
 
 // There's a game for each puzzle, so switching between them loses nothing.
 pub type Session { puzzles: [Puzzle], games: List<Game>, current: Size = 0 }
@@ -53,28 +28,9 @@ fn Session.game(self) -> edit Game { @games[@current] }
 // Names are always looked up in this, since a repair can't change them.
 fn Session.original(self) -> read Program { @game().original }
 
-table progress(stage: Stage) -> Str {
-  :breaking  => ""
-  :repairing => "broken"
-  :defended  => "defended"
-}
+pub fn Session.prompt(self) -> Text { view.prompt(@puzzles[@current], @game().stage) }
 
-pub fn Session.prompt(self) -> Text {
-  mode = if @game().stage is :breaking { "break" } else { "repair" }
-  "{@puzzles[@current].name}/{mode}> "
-}
-
-pub fn Session.greeting(self) -> Text {
-  """
-    PLAY THE UNKIND SCHEDULER
-    You choose which thread runs next. Break the promise, or cause a deadlock.
-    Then repair the program, and I'll be the unkind one. Type help at any time.
-
-    {@show()}
-
-    To run a thread's next line, type: step ann
-    """
-}
+pub fn Session.greeting(self) -> Text { view.greeting(@show()) }
 
 pub fn Session.respond(edit self, request: Command) -> Text {
   // Nothing that's done on one puzzle touches another.
@@ -108,13 +64,10 @@ pub fn Session.respond(edit self, request: Command) -> Text {
 
   @carry_out(request) catch problem {
     match problem {
-      Mistake(mistake) => mistake.advice
       UnknownName(unknown) => view.unknown_name(unknown)
-      RepairLocked(_) => "Break the program first. That unlocks repair mode."
+      RepairLocked(_) => view.repair_locked
       LongHold(hold) => view.long_hold(@game().run.program, hold)
-      EditRefusal(:no_such_line) => "That isn't among the thread's lines. Type show to see them."
-      EditRefusal(:not_added) => "You can only remove lines that you added, which are marked +."
-      EditRefusal(:thread_full) => "A thread can't have more than {max_lines} lines."
+      EditRefusal(reason) => view.edit_refusal(reason)
     }
   }
 }
@@ -126,34 +79,26 @@ spec fn keeps_work(after: Game, before: Game) -> Bool {
 
 fn Session.carry_out(edit self, request: Command) -> Text {
   match request {
-    :help => help
-    :list => @list()
+    :help => view.help
+    :list => view.list(@puzzles, @games, @current)
     :play(word) => {
-      @current = puzzles.find(@puzzles, word)
-        else fail Mistake { advice: "There's no such puzzle. Type list to see them." }
+      @current = puzzles.find(@puzzles, word) else return view.no_such_puzzle
       @show()
     }
     :show => @show()
-    :hint => {
-      puzzle = @puzzles[@current]
-      hint = if @game().stage is :breaking { puzzle.attack_hint } else { puzzle.repair_hint }
-      if hint.is_blank() { "There's no hint for this one." } else { hint }
-    }
+    :hint => view.hint(@puzzles[@current], @game().stage)
     :step(names) => @step(names)
     :other(words) => {
-      _ = lookup.thread(@original(), words[0]) catch _ {
-        fail Mistake { advice: "I don't know that command. Type help to see them all." }
-      }
-
+      _ = lookup.thread(@original(), words[0]) catch _ { return view.unknown_command }
       @step(words)
     }
     :undo => {
-      if not @game().undo() { fail Mistake { advice: "There's no step to take back." } }
-      board(@game().run)
+      if not @game().undo() { return view.nothing_to_undo }
+      view.position(@game().run)
     }
     :restart => {
       @game().restart()
-      board(@game().run)
+      view.position(@game().run)
     }
     :add(thread, number, verb, name) => {
       @repair(thread, program => Edit.add(number, lookup.sync(program, verb, name)))
@@ -164,46 +109,15 @@ fn Session.carry_out(edit self, request: Command) -> Text {
     :remove(thread, number) => @repair(thread, _ => Edit.remove(number))
     :clear => {
       @game().clear_repair()
-      board(@game().run)
+      view.position(@game().run)
     }
     :defend(budget) => @defend(budget)
-    :quit => "Goodbye."
+    :quit => view.goodbye
   }
-}
-
-fn Session.list(self) -> Text {
-  var rows = List<List<Text>>()
-  for at, puzzle in @puzzles {
-    cursor = if at == @current { ">" } else { " " }
-    rows.push(["{cursor} {at + 1}", puzzle.name, puzzle.title, progress(@games[at].stage)])
-  }
-
-  unicode.format_table(rows, []).trim_end()
 }
 
 fn Session.show(self) -> Text {
-  puzzle = @puzzles[@current]
-  heading = "Puzzle {@current + 1} of {@puzzles.size}: {puzzle.title}"
-  (promises, limit) = (view.promises(puzzle.program), view.hold_limit(puzzle.longest_hold))
-  "{join_present([heading, puzzle.story, promises, limit], "\n")}\n\n{board(@game().run)}"
-}
-
-// A teacher's puzzle may have no story, promise, limit or lesson, and that leaves no gap.
-fn join_present(parts: [Str], separator: Str) -> Text {
-  parts.filter(part => not part.is_blank()).join(separator)
-}
-
-// The current run, and how it ended if it has.
-fn board(run: Run) -> Text {
-  shown = view.board(run.program, run.state)
-  if run.failure() is some(kind) {
-    "{shown}\n\n{view.failure(run.program, run.state, kind)}"
-  } else if machine.is_finished(run.program, run.state) {
-    outcome = if run.program.promises.is_empty() { "Nothing failed" } else { "The promise held" }
-    "{shown}\n\n{outcome} on this schedule. Try another, with undo or restart."
-  } else {
-    shown
-  }
+  "{view.introduction(@puzzles, @current)}\n\n{view.position(@game().run)}"
 }
 
 // Steps each thread in turn, as far as the first that's refused.
@@ -215,11 +129,7 @@ fn Session.step(edit self, names: [Text]) -> Text fails UnknownName {
   var refusal: Text? = none
   for id in threads {
     game.step(id) catch reason {
-      refusal = match reason {
-        :cannot_run(obstacle) => "Refused: {view.obstacle(game.run.program, id, obstacle)}."
-        :already_failed => "Refused: this run has already failed. Use undo or restart."
-      }
-
+      refusal = view.step_refusal(game.run.program, id, reason)
       break
     }
   }
@@ -227,28 +137,12 @@ fn Session.step(edit self, names: [Text]) -> Text fails UnknownName {
   var paragraphs = List<Text>()
   if game.run.schedule.size > steps_before {
     paragraphs.push(view.steps(game.run, steps_before))
-    paragraphs.push(board(game.run))
+    paragraphs.push(view.position(game.run))
   }
 
   if refusal is some(text) { paragraphs.push(text) }
-  if game.stage != stage_before { paragraphs.push(repair_invitation(game.original)) }
+  if game.stage != stage_before { paragraphs.push(view.repair_invitation(game.original)) }
   paragraphs.join("\n\n")
-}
-
-fn repair_invitation(program: Program) -> Text {
-  // A puzzle with no lock or semaphore would be its own answer, so it's never accepted.
-  thread = program.threads[0].name
-  example = if program.semaphores.first() is some(semaphore) {
-    "add {thread} 1 signal {semaphore.name}"
-  } else {
-    "add {thread} 1 lock {program.locks.last() else panic("a puzzle has a lock or a semaphore")}"
-  }
-
-  """
-    You broke it! Repair mode is unlocked.
-    Insert synchronization with wrap or add, as in: {example}
-    When you trust your repair, type defend, and I'll be the scheduler.
-    """
 }
 
 // `make_edit` looks up the names in the command, once it's known that the student may repair.
@@ -260,19 +154,14 @@ fn Session.repair(
   @game().check_unlocked()
   (id, change) = (lookup.thread(@original(), thread), make_edit(@original()))
   @game().repair(id, change)
-  board(@game().run)
+  view.position(@game().run)
 }
 
 fn Session.defend(edit self, budget: Budget) -> Text {
-  verdict = @game().defend(budget) else return "UNFINISHED: my search was called off. Try again."
+  verdict = @game().defend(budget) else return view.called_off
   report = view.verdict(@game().run.program, verdict)
   if verdict is not :correct(_) { return report }
 
-  onward = if @games.find_where(game => game.stage is not :defended) is some(at) {
-    "For another, type: play {@puzzles[at].name}"
-  } else {
-    "You've defended every puzzle. I have no unkindness left."
-  }
-
-  "{report}\n\n{join_present([@puzzles[@current].lesson, onward], "\n\n")}"
+  next = @games.find_where(game => game.stage is not :defended).map(at => @puzzles[at].name)
+  "{report}\n\n{view.lesson(@puzzles[@current], next)}"
 }

@@ -1,16 +1,22 @@
-// Puts programs and their states into words, for a terminal that's 80 columns wide.
+// Puts programs and their states into words, for a terminal that's 80 columns wide. The rest of
+// what a session says is in view_replies.
+part view_replies
+
 import unicode
+import ./game { Game, Stage }
 import ./holds { HoldLimit, LongHold }
 import ./lookup { UnknownName }
 import ./machine { Failure, Obstacle, State }
-import ./program { Instruction, Program, Promise, Source, Sync, ThreadId, max_threads }
-import ./run { Run }
+import ./program { Instruction, Program, Promise, Source, Sync, ThreadId, max_lines, max_threads }
+import ./puzzles { Puzzle }
+import ./repair { EditRefusal }
+import ./run { Run, StepRefusal }
 import ./search { Verdict, max_budget }
 
 const board_width = 80
 const max_threads_per_row = 3
 
-pub fn promises(program: Program) -> Text {
+fn promises(program: Program) -> Text {
   program.promises.map(promise => promise_line(program, promise)).join("\n")
 }
 
@@ -35,13 +41,13 @@ fn promised_terms(program: Program, promise: Promise) -> Text {
   promise.terms.map(variable => program.variables[variable].name).join(" + ")
 }
 
-pub fn hold_limit(longest_hold: HoldLimit?) -> Text {
+fn hold_limit(longest_hold: HoldLimit?) -> Text {
   limit = longest_hold else return ""
   "Limit: a lock that you add may cover at most {limit} of the puzzle's lines."
 }
 
 // The threads side by side, then what they share, and then who can run.
-pub fn board(program: Program, state: State) -> Text {
+fn board(program: Program, state: State) -> Text {
   columns = List.filled_by(program.threads.size, id => listing(program, state, id))
   threads = fitted(max_threads_per_row, per_row => {
     columns.chunks(per_row).map(row => side_by_side(row)).join("\n")
@@ -143,7 +149,7 @@ fn labeled(label: Str, items: [Text], max_per_line: Size) -> Text {
   })
 }
 
-pub fn obstacle(program: Program, id: ThreadId, reason: Obstacle) -> Text {
+fn obstacle(program: Program, id: ThreadId, reason: Obstacle) -> Text {
   name = program.threads[id].name
   match reason {
     :finished => "{name} has finished"
@@ -211,11 +217,6 @@ pub fn failure(program: Program, state: State, kind: Failure) -> Text {
       "LOCK LEFT HELD: {program.threads[id].name} finished holding {locks.join(", ")}."
     }
   }
-}
-
-pub fn unknown_name(unknown: UnknownName) -> Text {
-  choices = if unknown.choices.is_empty() { "none" } else { unknown.choices.join(", ") }
-  "There's no such {unknown.kind.name}. This puzzle has: {choices}."
 }
 
 pub fn long_hold(program: Program, hold: LongHold) -> Text {
