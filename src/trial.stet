@@ -119,5 +119,5 @@ fn unfinished(search_name: Str) -> Text {
 
 fn shortest(program: Program, schedule: [ThreadId]) -> Text {
   if schedule.is_empty() { return "The shortest schedule is empty." }
-  "A shortest schedule: step {schedule.map(id => program.threads[id].name).join(" ")}"
+  "A shortest schedule: {view.step_command(program, schedule)}"
 }

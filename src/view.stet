@@ -262,7 +262,6 @@ fn counterexample(run: Run, kind: Failure) -> Text {
     return "BROKEN: your version fails before anyone takes a step.\n\n{ending.join("\n")}"
   }
 
-  names = run.schedule.map(id => program.threads[id].name)
   """
     BROKEN: this schedule breaks your version, and no shorter one does.
 
@@ -270,6 +269,11 @@ fn counterexample(run: Run, kind: Failure) -> Text {
 
     {ending.join("\n")}
 
-    See for yourself: step {names.join(" ")}
+    See for yourself: {step_command(program, run.schedule)}
     """
+}
+
+// The line that a student types to run a schedule.
+pub fn step_command(program: Program, schedule: [ThreadId]) -> Text {
+  "step {schedule.map(id => program.threads[id].name).join(" ")}"
 }
