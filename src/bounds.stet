@@ -7,10 +7,7 @@ import ./program { Program, ThreadId, max_lines, max_number, max_threads }
 
 const growth_per_step = max_number / 2
 
-spec fn steps_taken(state: State) -> Int {
-  done = state.lines_done
-  Int(done[0]) + done[1] + done[2] + done[3] + done[4]
-}
+spec fn steps_taken(state: State) -> Int { state.lines_done.sum(done => Int(done)) }
 
 pub spec fn is_bounded(state: State) -> Bool {
   steps = steps_taken(state)
