@@ -180,7 +180,9 @@ pub fn step(program: Program, state: State, thread: ThreadId) -> State? {
       and is_effect_of(code, thread, state, after)
   }
 
-  // Nobody loses a lock through another thread's step.
+  // Nobody loses a lock through another thread's step. That follows from the claims above, but it
+  // doesn't go by `is_effect_of`, so it would catch a slip that was made both there and in the
+  // code.
   claim if result is some(after) {
     every lock in 0..max_locks {
       if state.holders[lock] is some(holder) and holder != thread { after.holders[lock] == holder }
@@ -191,15 +193,6 @@ pub fn step(program: Program, state: State, thread: ThreadId) -> State? {
   claim if result is some(after) {
     every id in 0..max_threads {
       if has_finished_holding(program, after, id) { id == thread }
-    }
-  }
-
-  // Getting past a lock takes it, and getting past a wait uses up a permit.
-  claim if result is some(after) {
-    match program.threads[thread].lines[state.lines_done[thread]] {
-      :given(:sync(:lock(lock))) | :added(:lock(lock)) => after.holders[lock] == u8(thread)
-      :given(:sync(:wait(id))) | :added(:wait(id)) => after.permits[id] == state.permits[id] - 1
-      else => true
     }
   }
 

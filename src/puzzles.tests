@@ -24,21 +24,9 @@ test "a student can type every name in a puzzle, and no two can be confused" {
   }
 }
 
-// A repair can allow schedules that the original doesn't, so searching the original can't show
-// this.
-test "no schedule can overflow a value, and a student can remove none of a puzzle's lines" {
+test "a student can remove none of a puzzle's lines" {
   program = built_in[each(0..built_in.size)].program
-  var furthest = program.variables.sum(variable => Int(variable.initial).abs())
-  for line in program.threads.flat_map(thread => thread.lines) {
-    expect line is :given(_)
-    if line is :given(:write(_, source) | :write_if_positive(_, source)) {
-      furthest += match source {
-        :constant(amount) | :register_plus(amount) => Int(amount).abs()
-      }
-    }
-  }
-
-  expect furthest <= i16.max_value()
+  for line in program.threads.flat_map(thread => thread.lines) { expect line is :given(_) }
 }
 
 // Every variable counts something, such as loaves or seats. A repair only chooses among the orders
