@@ -1,5 +1,5 @@
-// A slow, plain model of the threads' rules in NOTES.md. It calls nothing in machine, search or
-// holds, so that one slip can't change both sides of a comparison.
+// A slow, plain model of the threads' rules in README.md and NOTES.md. It calls nothing in machine,
+// search or holds, so that one slip can't change both sides of a comparison.
 import ./machine { Failure }
 import ./program { Instruction, Program, Promise, Source, ThreadId }
 

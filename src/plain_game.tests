@@ -1,5 +1,6 @@
-// A plain model of one puzzle's dialogue, by the rules in NOTES.md. It's given each line that a
-// student typed and the reply that they got, and checks the reply's facts against its own.
+// A plain model of one puzzle's dialogue, by the rules in README.md and NOTES.md. It's given each
+// line that a student typed and the reply that they got, and checks the reply's facts against its
+// own.
 import ./plain { World }
 import ./program { Line, Program, Sync, ThreadId }
 

@@ -96,7 +96,8 @@ test "a search may use 200,000 states, and one that needs more is named" {
   expect outcome(() => load(crowd(18)))
     == "line 1: UNFINISHED: the search of the answer needs over 200,000 states."
   expect outcome(() => load(crowd(38)))
-    == "line 1: UNFINISHED: the search for a schedule that breaks the puzzle needs over 200,000 states."
+    == "line 1: UNFINISHED: the search for a schedule that breaks the puzzle "
+      + "needs over 200,000 states."
 }
 
 test "a random puzzle is accepted or refused as the plain model says" (sketch: Sketch) {
