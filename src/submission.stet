@@ -12,17 +12,15 @@ pub type Submission {
   claim has_no_added_line(@puzzle.program) and is_repair_of(@answer, @puzzle.program)
 
 // `written` is the puzzle as it stands in the file, marked lines and all.
-pub fn Submission.new(line_number: Size, written: Puzzle) -> Submission {
-  claim result.line_number == line_number and result.answer == written.program
+pub fn Submission.new(line_number: Size, take written: Puzzle) -> Submission {
+  claim result.line_number == line_number and result.answer == (old written).program
 
   // Its text and its limit on holds are the teacher's own.
-  claim result.puzzle == Puzzle { ..written, program: result.puzzle.program }
+  claim result.puzzle == Puzzle { ..(old written), program: result.puzzle.program }
 
-  Submission {
-    line_number,
-    puzzle: Puzzle { ..written, program: without_added_lines(written.program) },
-    answer: written.program,
-  }
+  answer = copy written.program
+  written.program = without_added_lines(answer)
+  Submission { line_number, puzzle: written, answer }
 }
 
 fn without_added_lines(answer: Program) -> Program {
